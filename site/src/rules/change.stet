@@ -1,0 +1,66 @@
+// A change is one edit to one note, and is all that lies between two neighboring stages.
+import ./note { Note }
+import ./tune { Tune }
+
+// A shift moves a note by at most a fifth, and its start and its length by at most two beats.
+const farthest_shift = 4
+
+pub type Change = add(Note) | remove(Note) | shift(from: Note, to: Note)
+
+// The note that the change takes out of a tune.
+pub fn Change.taken(self) -> Note? {
+  match self {
+    :add(_) => none
+    :remove(note) | :shift(note, _) => note
+  }
+}
+
+// The note that the change puts into a tune.
+pub fn Change.given(self) -> Note? {
+  match self {
+    :remove(_) => none
+    :add(note) | :shift(_, note) => note
+  }
+}
+
+// Two notes are related if they're near enough for one to be heard as a shift of the other.
+pub fn are_related(a: Note, b: Note) -> Bool {
+  (a.pitch - b.pitch).abs() <= farthest_shift
+    and (a.start - b.start).abs() <= farthest_shift
+    and (a.length - b.length).abs() <= farthest_shift
+}
+
+// A change has to wait for another if its new note needs time that the other's old note still
+// holds.
+pub fn Change.waits_for(self, other: Change) -> Bool {
+  @given() is some(arriving) and other.taken() is some(leaving) and arriving.overlaps(leaving)
+}
+
+pub spec fn may_precede(first: Change, second: Change) -> Bool {
+  not first.waits_for(second)
+    and (first.taken() is none or first.taken() != second.taken())
+    and (first.given() is none or first.given() != second.given())
+}
+
+// No change comes before one that it waits for, and no note is taken or given twice.
+pub spec fn are_in_safe_order(changes: [Change]) -> Bool {
+  every later in 0..changes.size {
+    every earlier in 0..later { may_precede(changes[earlier], changes[later]) }
+  }
+}
+
+pub spec fn any_takes(changes: [Change], note: Note) -> Bool {
+  any change in changes { change.taken() == note }
+}
+
+pub spec fn any_gives(changes: [Change], note: Note) -> Bool {
+  any change in changes { change.given() == note }
+}
+
+// The changes take just the notes that only `from` has, and give just those that only `to` has.
+pub spec fn connect(changes: [Change], from: Tune, to: Tune) -> Bool {
+  every note: Note {
+    any_takes(changes, note) == (from.has(note) and not to.has(note))
+      and any_gives(changes, note) == (to.has(note) and not from.has(note))
+  }
+}

@@ -1,0 +1,62 @@
+import ./samples { note_of, random_tune, tune_of }
+
+fn changes(from: Str, to: Str) -> List<Change> { changes_between(tune_of(from), tune_of(to)) }
+
+test "equal tunes need no changes" {
+  expect changes("C4:2 D4:2", "C4:2 D4:2").is_empty()
+  expect changes("", "").is_empty()
+}
+
+test "a note is added, removed or shifted, and those around it are left alone" {
+  (d, f) = (note_of("-:2 D4:2"), note_of("-:2 F4:1"))
+  expect changes("C4:2 -:2 E4:2", "C4:2 D4:2 E4:2") == [:add(d)]
+  expect changes("C4:2 D4:2 E4:2", "C4:2 -:2 E4:2") == [:remove(d)]
+  expect changes("C4:2 D4:2 E4:2", "C4:2 F4:1 -:1 E4:2") == [:shift(d, f)]
+}
+
+test "a shift goes as far as a fifth or two beats" {
+  target = each("G4:1", "-:4 C4:1", "C4:5")
+  expect changes("C4:1", target) == [:shift(note_of("C4:1"), note_of(target))]
+}
+
+test "a note that's any farther off is removed before the other is added" {
+  target = each("A4:1", "-:5 C4:1", "C4:6")
+  expect changes("C4:1", target) == [:remove(note_of("C4:1")), :add(note_of(target))]
+}
+
+test "of two related notes, the nearer one is matched" {
+  expect changes("C4:2 G4:2", "-:2 F4:2")
+    == [:shift(note_of("-:2 G4:2"), note_of("-:2 F4:2")), :remove(note_of("C4:2"))]
+}
+
+test "a row of notes that slides along is moved from its leading end" {
+  (early, late) = ("C4:2 D4:2 E4:2", "-:1 C4:2 D4:2 E4:2")
+  expect changes(early, late).filter_map(change => change.taken()?.start) == [4, 2, 0]
+  expect changes(late, early).filter_map(change => change.taken()?.start) == [1, 3, 5]
+}
+
+// Tries every way to pair the first note, or to leave it out.
+fn most_pairs(leaving: [Note], arriving: [Note]) -> Int {
+  first = leaving.first() else return 0
+  var most = most_pairs(leaving[1..], arriving)
+  for at, other in arriving {
+    if are_related(first, other) {
+      most = max(most, 1 + most_pairs(leaving[1..], arriving[at + 1..]))
+    }
+  }
+
+  most
+}
+
+fn opening(seed: u32) -> Tune {
+  notes = random_tune(seed).notes()
+  Tune.from_notes(notes[..min(notes.size, 7)]) else panic("part of a tune is a tune")
+}
+
+test "no matching without crossed pairs has fewer changes" (seed: u32, other_seed: u32) {
+  (from, to) = (opening(seed), opening(other_seed))
+  leaving = from.notes().filter(note => not to.has(note))
+  arriving = to.notes().filter(note => not from.has(note))
+  expect changes_between(from, to).size
+    == leaving.size + arriving.size - most_pairs(leaving, arriving)
+}
