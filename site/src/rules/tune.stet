@@ -55,6 +55,9 @@ pub spec fn are_in_sequence(notes: [Note]) -> Bool {
   }
 }
 
+// The first step after the last note.
+pub fn Tune.end(self) -> Int { @notes().last()?.end() else 0 }
+
 pub fn Tune.note_at(self, step: Int) -> Note? { @notes().first_where(note => note.sounds_at(step)) }
 
 pub fn Tune.has_room_for(self, note: Note) -> Bool {

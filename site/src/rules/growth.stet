@@ -1,0 +1,50 @@
+// A growth is the whole way from one tune to another. Its claims are the rules of the page.
+import ./change { Change, are_in_safe_order, connect }
+import ./matching
+import ./note { Note, steps_per_bar }
+import ./stages { differ_by, keeps_shared_notes, stages_between }
+import ./tune { Tune }
+
+// Every stage is a Tune, so none has notes that overlap or a note of zero length.
+pub type Growth {
+  pub readonly tadpole: Tune,
+  pub readonly frog: Tune,
+  pub readonly changes: List<Change>,
+  pub readonly stages: List<Tune>,
+}
+  claim @stages.size == @changes.size + 1
+  // The first and last stages are exactly the two tunes.
+  claim @stages[0] == @tadpole and @stages[@changes.size] == @frog
+  // Neighboring stages differ by the one change that's listed between them.
+  claim every at, change in @changes { differ_by(@stages[at], @stages[at + 1], change) }
+  // A note that both tunes have never moves.
+  claim every stage in @stages { keeps_shared_notes(stage, @tadpole, @frog) }
+  // This is what lets the changes be put in another order.
+  claim connect(@changes, @tadpole, @frog) and are_in_safe_order(@changes)
+
+pub fn Growth.new(tadpole: Tune, frog: Tune) -> Growth {
+  claim result.tadpole == tadpole and result.frog == frog
+
+  by_way_of(matching.changes_between(tadpole, frog), tadpole, frog)
+}
+
+fn by_way_of(take changes: List<Change>, tadpole: Tune, frog: Tune) -> Growth {
+  proved require connect(changes, tadpole, frog) and are_in_safe_order(changes)
+
+  stages = stages_between(tadpole, frog, changes)
+  Growth { tadpole, frog, changes, stages }
+}
+
+pub fn Growth.last_stage(self) -> Int { @changes.size }
+
+// A lap takes as many whole bars as the longer tune needs.
+pub fn Growth.lap_steps(self) -> Int {
+  max(1, max(@tadpole.end(), @frog.end()).ceil_div(steps_per_bar)) * steps_per_bar
+}
+
+// Which of the two tunes a note belongs to.
+pub type Origin = tadpole | both | frog
+
+pub fn Growth.origin_of(self, note: Note) -> Origin {
+  if not @frog.has(note) { :tadpole } else if @tadpole.has(note) { :both } else { :frog }
+}

@@ -1,0 +1,62 @@
+import ./change { are_related }
+import ./notation
+import ./note { step_count }
+import ./samples { note_of, random_tune, tune_of }
+
+fn growth_of(tadpole: Str, frog: Str) -> Growth { Growth(tune_of(tadpole), tune_of(frog)) }
+
+test "a long note is shortened before another takes its room" {
+  expect growth_of("C4:4 G4:2", "C4:2 E4:2 G4:2").stages.map(notation.write)
+    == ["C4:4 G4:2", "C4:2 -:2 G4:2", "C4:2 E4:2 G4:2"]
+}
+
+test "equal tunes make a single stage" {
+  expect growth_of("C4:4", "C4:4").stages.map(notation.write) == ["C4:4"]
+}
+
+test "a lap takes the whole bars of the longer tune" {
+  expect growth_of("", "").lap_steps() == 8
+  expect growth_of("C4:8", "C4:1").lap_steps() == 8
+  expect growth_of("C4:1", "C4:9").lap_steps() == 16
+  expect growth_of("-:31 C4:1", "").lap_steps() == 32
+}
+
+test "a note belongs to one tune or to both" {
+  growth = growth_of("C4:2 D4:2", "C4:2 E4:2")
+  expect ["C4:2", "-:2 D4:2", "-:2 E4:2"].map(text => growth.origin_of(note_of(text)))
+    == [:both, :tadpole, :frog]
+}
+
+// Checks the rules on plain lists of notes, with none of the definitions that the claims use.
+fn expect_rules(growth: Growth, tadpole: Tune, frog: Tune) {
+  stages = growth.stages.map(stage => stage.notes())
+  expect stages.first() == tadpole.notes() and stages.last() == frog.notes()
+  shared = tadpole.notes().filter(note => frog.notes().has(note))
+  for notes in stages {
+    expect shared.all(note => notes.has(note))
+    var free_from = 0
+    for note in notes {
+      expect note.length > 0 and note.start >= free_from
+      free_from = note.start + note.length
+    }
+
+    expect free_from <= growth.lap_steps() <= step_count
+  }
+
+  for at, change in growth.changes {
+    gone = stages[at].filter(note => not stages[at + 1].has(note))
+    new = stages[at + 1].filter(note => not stages[at].has(note))
+    match change {
+      :add(note) => { expect gone.is_empty() and new == [note] }
+      :remove(note) => { expect gone == [note] and new.is_empty() }
+      :shift(from, to) => {
+        expect gone == [from] and new == [to] and are_related(from, to)
+      }
+    }
+  }
+}
+
+test "any two tunes are connected by stages that keep the rules" (seed: u32, other_seed: u32) {
+  (tadpole, frog) = (random_tune(seed), random_tune(other_seed))
+  expect_rules(Growth(tadpole, frog), tadpole, frog)
+}
