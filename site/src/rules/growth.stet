@@ -2,6 +2,7 @@
 import ./change { Change, are_in_safe_order, connect }
 import ./matching
 import ./note { Note, steps_per_bar }
+import ./order { are_same_changes }
 import ./stages { differ_by, keeps_shared_notes, stages_between }
 import ./tune { Tune }
 
@@ -33,6 +34,23 @@ fn by_way_of(take changes: List<Change>, tadpole: Tune, frog: Tune) -> Growth {
 
   stages = stages_between(tadpole, frog, changes)
   Growth { tadpole, frog, changes, stages }
+}
+
+// The same growth, with its changes as near to the order of `wish` as is safe.
+pub fn Growth.following(self, wish: [Change]) -> Growth {
+  claim is_reordering(result, self)
+
+  by_way_of(order.following(@changes, wish), @tadpole, @frog)
+}
+
+pub fn Growth.with_change_moved(self, from: Int, to: Int) -> Growth {
+  claim is_reordering(result, self)
+
+  by_way_of(order.moved(@changes, from, to), @tadpole, @frog)
+}
+
+pub spec fn is_reordering(a: Growth, b: Growth) -> Bool {
+  a.tadpole == b.tadpole and a.frog == b.frog and are_same_changes(a.changes, b.changes)
 }
 
 pub fn Growth.last_stage(self) -> Int { @changes.size }

@@ -1,3 +1,4 @@
+import random
 import ./change { are_related }
 import ./notation
 import ./note { step_count }
@@ -59,4 +60,19 @@ fn expect_rules(growth: Growth, tadpole: Tune, frog: Tune) {
 test "any two tunes are connected by stages that keep the rules" (seed: u32, other_seed: u32) {
   (tadpole, frog) = (random_tune(seed), random_tune(other_seed))
   expect_rules(Growth(tadpole, frog), tadpole, frog)
+}
+
+test "the rules hold however the changes are shuffled and moved" (seed: u32, other_seed: u32) {
+  (tadpole, frog) = (random_tune(seed), random_tune(other_seed))
+  var growth = Growth(tadpole, frog), dice = random.new(seed)
+  var wish = copy growth.changes
+  dice.shuffle(edit wish)
+  shuffled = growth.following(wish)
+  expect_rules(shuffled, tadpole, frog)
+  expect growth.following(shuffled.changes) == shuffled
+
+  for _ in 0..min(wish.size, 3) {
+    growth = growth.with_change_moved(dice.below(wish.size), dice.below(wish.size))
+    expect_rules(growth, tadpole, frog)
+  }
 }
