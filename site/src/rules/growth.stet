@@ -3,6 +3,7 @@ import ./change { Change, are_in_safe_order, connect }
 import ./matching
 import ./note { Note, steps_per_bar }
 import ./order { are_same_changes }
+import ./smoothing
 import ./stages { differ_by, keeps_shared_notes, stages_between }
 import ./tune { Tune }
 
@@ -47,6 +48,20 @@ pub fn Growth.with_change_moved(self, from: Int, to: Int) -> Growth {
   claim is_reordering(result, self)
 
   by_way_of(order.moved(@changes, from, to), @tadpole, @frog)
+}
+
+// The search can miss the best order, so one that someone found by hand is kept if it's smoother.
+pub fn Growth.smoothed(self) -> Growth {
+  claim is_reordering(result, self)
+  claim result.roughness() <= @roughness()
+
+  found = @following(smoothing.smooth_order(@tadpole, @changes, @lap_steps()))
+  if found.roughness() < @roughness() { found } else { self }
+}
+
+pub fn Growth.roughness(self) -> Int {
+  lap_steps = @lap_steps()
+  @stages.sum(stage => smoothing.roughness(stage, lap_steps))
 }
 
 pub spec fn is_reordering(a: Growth, b: Growth) -> Bool {

@@ -76,3 +76,14 @@ test "the rules hold however the changes are shuffled and moved" (seed: u32, oth
     expect_rules(growth, tadpole, frog)
   }
 }
+
+test "smoothing keeps the rules" (seed: u32, other_seed: u32) {
+  (tadpole, frog) = (random_tune(seed), random_tune(other_seed))
+  expect_rules(Growth(tadpole, frog).smoothed(), tadpole, frog)
+}
+
+test "the longest growth has 64 changes" {
+  growth = growth_of("G3:1 ".repeat(32), "E5:1 ".repeat(32)).smoothed()
+  expect growth.changes.size == 64
+  expect_rules(growth, growth.tadpole, growth.frog)
+}

@@ -1,4 +1,4 @@
-import ./samples { note_of, random_tune, tune_of }
+import ./samples { note_of, opening_of, random_tune, tune_of }
 
 fn changes(from: Str, to: Str) -> List<Change> { changes_between(tune_of(from), tune_of(to)) }
 
@@ -48,13 +48,8 @@ fn most_pairs(leaving: [Note], arriving: [Note]) -> Int {
   most
 }
 
-fn opening(seed: u32) -> Tune {
-  notes = random_tune(seed).notes()
-  Tune.from_notes(notes[..min(notes.size, 7)]) else panic("part of a tune is a tune")
-}
-
 test "no matching without crossed pairs has fewer changes" (seed: u32, other_seed: u32) {
-  (from, to) = (opening(seed), opening(other_seed))
+  (from, to) = (opening_of(random_tune(seed), 7), opening_of(random_tune(other_seed), 7))
   leaving = from.notes().filter(note => not to.has(note))
   arriving = to.notes().filter(note => not from.has(note))
   expect changes_between(from, to).size

@@ -5,7 +5,7 @@ pub spec fn are_same_changes(a: [Change], b: [Change]) -> Bool {
   a.size == b.size and every change in a { b.has(change) } and every change in b { a.has(change) }
 }
 
-pub fn is_ready(change: Change, remaining: [Change]) -> Bool {
+fn is_ready(change: Change, remaining: [Change]) -> Bool {
   not remaining.any(other => other != change and change.waits_for(other))
 }
 

@@ -25,3 +25,8 @@ pub fn random_tune(seed: u32) -> Tune {
 
   Tune.from_notes(notes) else panic("those notes were in sequence")
 }
+
+pub fn opening_of(tune: Tune, note_count: Int) -> Tune {
+  notes = tune.notes()
+  Tune.from_notes(notes[..min(notes.size, note_count)]) else panic("part of a tune is a tune")
+}
