@@ -70,6 +70,9 @@ pub spec fn is_reordering(a: Growth, b: Growth) -> Bool {
 
 pub fn Growth.last_stage(self) -> Int { @changes.size }
 
+// How far along a stage is, from 0 for the tadpole to 1 for the frog.
+pub fn Growth.maturity(self, stage: Int) -> F64 { F64(stage) / F64(max(1, @last_stage())) }
+
 // A lap takes as many whole bars as the longer tune needs.
 pub fn Growth.lap_steps(self) -> Int {
   max(1, max(@tadpole.end(), @frog.end()).ceil_div(steps_per_bar)) * steps_per_bar

@@ -1,0 +1,9 @@
+.page { max-width: 110rem; margin-inline: auto; padding: 0.9rem 1.1rem }
+
+.masthead { display: flex; flex-wrap: wrap; align-items: center; justify-content: space-between; gap: 0.5rem 1rem; margin-bottom: 0.9rem }
+h1 { font-size: clamp(1.5rem, 4vw, 1.9rem) }
+h1 span { color: var(--tint) }
+h1 i { font-weight: 400 }
+
+.poolside { display: flex; flex-direction: column; gap: 0.5rem; min-width: 0 }
+.basin { width: min(100%, max(20rem, 100dvh - 19.5rem)); margin-inline: auto }

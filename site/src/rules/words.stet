@@ -1,0 +1,48 @@
+// How the page speaks of notes, changes and stages.
+import ./change { Change }
+import ./notation { pitch_name }
+import ./note { Note, steps_per_bar, steps_per_beat }
+
+pub fn beats(steps: Int) -> Text {
+  whole = steps / steps_per_beat
+  if steps % steps_per_beat == 0 { return whole.with_noun("beat", "beats") }
+  if whole == 0 { "½ beat" } else { "{whole}½ beats" }
+}
+
+pub fn place(step: Int) -> Text {
+  half = if step % steps_per_beat == 0 { "" } else { "½" }
+  "bar {step / steps_per_bar + 1}, beat {step % steps_per_bar / steps_per_beat + 1}{half}"
+}
+
+pub fn describe(change: Change) -> Text {
+  match change {
+    :add(note) => "Add {pitch_name(note.pitch)} for {beats(note.length)}"
+    :remove(note) => "Remove {pitch_name(note.pitch)}"
+    :shift(from, to) => "Shift {pitch_name(from.pitch)} {differences(from, to).join(", ")}"
+  }
+}
+
+// Where the note is before the change, or where a new one goes.
+pub fn place_of(change: Change) -> Text {
+  match change {
+    :add(note) | :remove(note) | :shift(note, _) => place(note.start)
+  }
+}
+
+fn differences(from: Note, to: Note) -> List<Text> {
+  var parts = List<Text>()
+  if to.pitch > from.pitch { parts.push("up to {pitch_name(to.pitch)}") }
+  if to.pitch < from.pitch { parts.push("down to {pitch_name(to.pitch)}") }
+  if to.start > from.start { parts.push("{beats(to.start - from.start)} later") }
+  if to.start < from.start { parts.push("{beats(from.start - to.start)} earlier") }
+  if to.length > from.length { parts.push("{beats(to.length - from.length)} longer") }
+  if to.length < from.length { parts.push("{beats(from.length - to.length)} shorter") }
+  parts
+}
+
+pub fn creature(maturity: F64) -> Text {
+  if maturity == 0.0 { return "Tadpole" }
+  if maturity < 0.3 { return "Budding tadpole" }
+  if maturity < 0.6 { return "Two-legged tadpole" }
+  if maturity < 1.0 { "Froglet" } else { "Frog" }
+}

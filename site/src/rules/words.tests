@@ -1,0 +1,13 @@
+import ./samples { note_of }
+
+expect [1, 2, 3, 4].map(beats) == ["½ beat", "1 beat", "1½ beats", "2 beats"]
+expect [0, 7, 10].map(place) == ["bar 1, beat 1", "bar 1, beat 4½", "bar 2, beat 2"]
+
+test "a change is described in full" {
+  (low, high) = (note_of("C4:1"), note_of("-:2 E4:4"))
+  expect describe(:add(high)) == "Add E4 for 2 beats"
+  expect describe(:remove(low)) == "Remove C4"
+  expect describe(:shift(low, high)) == "Shift C4 up to E4, 1 beat later, 1½ beats longer"
+  expect describe(:shift(high, low)) == "Shift E4 down to C4, 1 beat earlier, 1½ beats shorter"
+  expect place_of(:shift(high, low)) == "bar 1, beat 2"
+}

@@ -1,0 +1,69 @@
+// The pool, with the current stage's notes laid around it.
+import ../rules/change { Change }
+import ../rules/notation { pitch_letter, pitch_name }
+import ../rules/note { Note, steps_per_bar, steps_per_beat }
+import ../state/pond
+import ./ring { Ring, point_at }
+
+live layout = Ring(pond.growth)
+
+pub view Pool() {
+  live notes = pond.tune.notes()
+  live names = @notes.map(note => pitch_name(note.pitch)).join(" ")
+
+  <svg
+    class="pool"
+    viewBox="-300 -300 600 600"
+    role="img"
+    aria-label="The pool, with {if @notes.is_empty() { "no notes" } else { @names }}"
+  >
+    <Water/>
+    <BeatLines/>
+    if pond.next_change is some(change) { <ComingChange change={change} key={change}/> }
+    for note in @notes key note { <FloatingNote note={note}/> }
+  </svg>
+}
+
+view Water() {
+  <radialGradient id="water">
+    <stop offset="0" stop-color="#0a2f38"/>
+    <stop offset="0.72" stop-color="#11505a"/>
+    <stop offset="0.86" stop-color="#2a7f7e"/>
+    <stop offset="1" stop-color="#5cb3a0"/>
+  </radialGradient>
+  <circle class="water" r="292" fill="url(#water)"/>
+}
+
+view BeatLines() {
+  for step in 0..pond.lap_steps by steps_per_beat {
+    angle = @layout.angle(F64(step))
+    <path
+      class="beat-line"
+      class.bar-line={step % steps_per_bar == 0}
+      d="M {point_at(angle, ring.inner_radius - 14.0).pair()} L {point_at(angle, ring.outer_radius + 14.0).pair()}"
+    />
+  }
+}
+
+view FloatingNote(note: Note) {
+  live middle = @layout.middle_of(note)
+
+  <g
+    class="note from-{pond.growth.origin_of(note).name}"
+    class.newest={pond.latest_change?.given() == note}
+  >
+    <path d={@layout.outline(note)}/>
+    <text x={@middle.x} y={@middle.y}>{pitch_letter(note.pitch)}</text>
+  </g>
+}
+
+// Marks the note that the next lap will take away, and the place where it will put one.
+view ComingChange(change: Change) {
+  <g class="coming">
+    if change is :shift(from, to) {
+      <path class="trail" d="M {@layout.middle_of(from).pair()} L {@layout.middle_of(to).pair()}"/>
+    }
+    if change.taken() is some(note) { <path class="leaving" d={@layout.outline(note)}/> }
+    if change.given() is some(note) { <path class="arriving" d={@layout.outline(note)}/> }
+  </g>
+}
