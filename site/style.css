@@ -13,12 +13,18 @@
   --background: #0a1716;
   --card: #102423;
   --popover: #15302e;
+  --muted: #17302e;
+  --accent: #1d3b38;
+  --secondary: #17302e;
+  --muted-foreground: #9db8b1;
   --border: #23413e;
   --primary: var(--frog);
   --primary-foreground: var(--ink);
   --radius: 0.7rem;
   --font-heading: "Iowan Old Style", Palatino, "Palatino Linotype", Georgia, serif;
 }
+
+h2 { font-family: var(--font-heading) }
 
 /* A note is colored by the tune that it belongs to, wherever it's drawn. */
 .from-tadpole { --tint: var(--tadpole) }

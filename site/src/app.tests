@@ -16,3 +16,11 @@ test "stepping through the stages ends at the frog" with test_tabs {
   tab.click("Previous stage")
   expect tab.texts(css(".caption h2")) == ["Two-legged tadpole stage 4 of 12"]
 }
+
+test "the creature grows hind legs, then front legs, and loses its tail" with test_tabs {
+  tab = open_tab("/")
+  (stage, parts) = each((0, [1, 0, 0]), (5, [1, 2, 0]), (9, [1, 2, 2]), (12, [0, 2, 2]))
+  tab.type("Stage", "{stage}")
+  expect ["tail", "hind-leg", "front-leg"].map(part => Int(tab.count(css(".portrait .{part}"))))
+    == parts
+}

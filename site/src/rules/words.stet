@@ -43,6 +43,6 @@ fn differences(from: Note, to: Note) -> List<Text> {
 pub fn creature(maturity: F64) -> Text {
   if maturity == 0.0 { return "Tadpole" }
   if maturity < 0.3 { return "Budding tadpole" }
-  if maturity < 0.6 { return "Two-legged tadpole" }
+  if maturity <= 0.5 { return "Two-legged tadpole" }
   if maturity < 1.0 { "Froglet" } else { "Frog" }
 }

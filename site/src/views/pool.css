@@ -1,5 +1,4 @@
 .pool { display: block; width: 100%; overflow: visible; user-select: none }
-.water { stroke: #1d3a2c; stroke-width: 10 }
 .beat-line { stroke: #ffffff12 }
 .bar-line { stroke: #ffffff38 }
 

@@ -3,7 +3,9 @@ import ../rules/change { Change }
 import ../rules/notation { pitch_letter, pitch_name }
 import ../rules/note { Note, steps_per_bar, steps_per_beat }
 import ../state/pond
+import ./creature { Creature }
 import ./ring { Ring, point_at }
+import ./scenery { Water }
 
 live layout = Ring(pond.growth)
 
@@ -21,17 +23,8 @@ pub view Pool() {
     <BeatLines/>
     if pond.next_change is some(change) { <ComingChange change={change} key={change}/> }
     for note in @notes key note { <FloatingNote note={note}/> }
+    <g class="portrait" transform="scale(1.12)"><Creature maturity={pond.maturity}/></g>
   </svg>
-}
-
-view Water() {
-  <radialGradient id="water">
-    <stop offset="0" stop-color="#0a2f38"/>
-    <stop offset="0.72" stop-color="#11505a"/>
-    <stop offset="0.86" stop-color="#2a7f7e"/>
-    <stop offset="1" stop-color="#5cb3a0"/>
-  </radialGradient>
-  <circle class="water" r="292" fill="url(#water)"/>
 }
 
 view BeatLines() {
