@@ -1,5 +1,7 @@
+import widgets/toasts
 import ./views/controls { Caption, Controls }
 import ./views/pool { Pool }
+import ./views/toolbar { Toolbar }
 
 view Page() {
   <div class="page dark">
@@ -12,6 +14,7 @@ view Page() {
         </h1>
         <p>"Write two tunes, and hear one grow into the other by one small change a lap."</p>
       </hgroup>
+      <Toolbar/>
     </header>
     <main>
       <section class="poolside" aria-label="The pool">
@@ -20,5 +23,6 @@ view Page() {
         <Controls/>
       </section>
     </main>
+    <toasts.ToastList/>
   </div>
 }

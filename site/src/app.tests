@@ -1,11 +1,14 @@
 import test_tabs { css, open_tab }
+import ./visits { caption, open_pond, open_small_pond, outlook, pool_notes }
 
-test "the page opens on a tadpole that's ready to grow" with test_tabs {
+with test_tabs
+
+test "the page opens on a tadpole that's ready to grow" {
   tab = open_tab("/")
   expect tab.texts(css(".pool .note")).join("") == "CCGGAAGFFEEDDC"
 }
 
-test "stepping through the stages ends at the frog" with test_tabs {
+test "stepping through the stages ends at the frog" {
   tab = open_tab("/")
   expect tab.is_disabled("Previous stage")
   for _ in 0..12 { tab.click("Next stage") }
@@ -17,10 +20,54 @@ test "stepping through the stages ends at the frog" with test_tabs {
   expect tab.texts(css(".caption h2")) == ["Two-legged tadpole stage 4 of 12"]
 }
 
-test "the creature grows hind legs, then front legs, and loses its tail" with test_tabs {
+test "the creature grows hind legs, then front legs, and loses its tail" {
   tab = open_tab("/")
   (stage, parts) = each((0, [1, 0, 0]), (5, [1, 2, 0]), (9, [1, 2, 2]), (12, [0, 2, 2]))
   tab.type("Stage", "{stage}")
   expect ["tail", "hind-leg", "front-leg"].map(part => Int(tab.count(css(".portrait .{part}"))))
     == parts
+}
+
+test "each stage shows its notes, and says what comes next" {
+  tab = open_small_pond()
+  (stage, notes, words) = each(
+    (0, "C4 D4 E5", "Next: Remove E5 (bar 1, beat 3)"),
+    (1, "C4 D4", "Next: Shift D4 up to E4, ½ beat shorter (bar 1, beat 2)"),
+    (2, "C4 E4", "Next: Add G3 for 1 beat (bar 1, beat 4)"),
+    (3, "C4 E4 G3", "Fully grown. This is the frog tune."),
+  )
+  tab.type("Stage", "{stage}")
+  expect pool_notes(tab) == notes and outlook(tab) == words
+}
+
+test "a note is colored by the tune that it belongs to, and the newest is marked" {
+  tab = open_pond("C4:2 D4:2 B4:4", "C4:2 E4:2", order: "1 0")
+  tab.click("Next stage")
+  expect ["from-both", "from-frog", "from-tadpole", "newest"].flat_map(
+    kind => tab.texts(css(".pool .{kind}"))
+  ) == ["C", "E", "B", "E"]
+}
+
+test "time runs clockwise from the top of the pool, and higher notes lie farther out" {
+  tab = open_pond("C4:4 E4:4", "C4:4 E4:4")
+  places = ["C", "E"].map(letter => tab.attribute(css(".pool text", text: letter), "x") else "")
+  expect places == ["152", "-192"]
+}
+
+test "two silent tunes leave the pool empty" {
+  tab = open_pond("", "")
+  expect pool_notes(tab) == "no notes" and caption(tab) == "Tadpole stage 0 of 0"
+  expect outlook(tab) == "The two tunes are the same, so change one of them."
+}
+
+test "the link that's copied has both tunes and their order" {
+  tab = open_pond("C4:2 D4:2", "E4:2 F4:2", order: each("0 1", "1 0"))
+  tab.click("Copy link")
+  expect tab.copied()?.ends_with(tab.address()) == true
+}
+
+test "a broken link says so, and leaves the usual tunes" {
+  tab = open_tab(each("/?tadpole=C4:0&frog=D4:2", "/?tadpole=C4:2"))
+  expect tab.is_visible("The tunes in that link couldn't be read.")
+  expect caption(tab) == "Tadpole stage 0 of 12"
 }

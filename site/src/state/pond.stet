@@ -1,5 +1,8 @@
 // The two tunes, the order of the changes between them, and the stage that the pool is at.
+import router
+import widgets/toasts
 import ../rules/growth { Growth }
+import ../rules/recipe { Recipe }
 import ../rules/songbook { Song }
 
 data Pond { growth: Growth, stage: Int = 0 } where 0 <= stage <= growth.last_stage()
@@ -16,3 +19,16 @@ pub live latest_change = @growth.changes.get(@stage - 1)
 pub live next_change = @growth.changes.get(@stage)
 
 pub fn go_to(wanted: Int) { @pond.stage = wanted.clamp(0, @growth.last_stage()) }
+
+task open_link {
+  tadpole = router.query("tadpole") else return
+  if linked_growth(tadpole) is some(linked) {
+    @pond = Pond { growth: linked }
+  } else {
+    toasts.show("The tunes in that link couldn't be read.", kind: :error)
+  }
+}
+
+fn linked_growth(tadpole: Str) -> Growth? {
+  Recipe { tadpole, frog: try router.query("frog"), order: router.query("order") else "" }.grow()
+}

@@ -1,0 +1,17 @@
+import random
+import ./samples { random_tune }
+
+test "a recipe gives back the same growth, in the same order" (seed: u32, other_seed: u32) {
+  matched = Growth(random_tune(seed), random_tune(other_seed))
+  var wish = copy matched.changes, dice = random.new(seed)
+  dice.shuffle(edit wish)
+  growth = matched.following(wish)
+  expect Recipe.for_growth(growth).grow() == growth
+}
+
+test "a damaged or unsafe order still gives every change, safely" {
+  recipe = Recipe { tadpole: "C4:4", frog: "C4:2 E4:2", order: each("1 0", "1 1", "-1 99 x", "") }
+  expect recipe.grow()?.stages.map(notation.write) == ["C4:4", "C4:2", "C4:2 E4:2"]
+}
+
+expect Recipe { tadpole: "C4:4", frog: "croak" }.grow() is none

@@ -1,0 +1,23 @@
+// The buttons at the top of the page.
+import browser
+import icons { Icon }
+import widgets/toasts
+import ../rules/recipe { Recipe }
+import ../state/pond
+
+action copy_link() {
+  skip if running
+
+  here = window.location
+  if await Clipboard.write("{here.origin}{here.pathname}{Recipe.for_growth(pond.growth).query()}") {
+    toasts.show("Copied a link to these tunes, with the changes in this order.", kind: :success)
+  } else {
+    toasts.show("This browser wouldn't let the page copy the link.", kind: :error)
+  }
+}
+
+pub view Toolbar() {
+  <div class="row">
+    <button on.click={copy_link()}><Icon name={icons.link}/>"Copy link"</button>
+  </div>
+}
