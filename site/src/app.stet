@@ -1,7 +1,11 @@
 import widgets/toasts
+import ./sound/speaker { Speaker }
+import ./sound/web_audio { WebAudio }
 import ./views/controls { Caption, Controls }
 import ./views/pool { Pool }
 import ./views/toolbar { Toolbar }
+
+with Speaker = WebAudio {}
 
 view Page() {
   <div class="page dark">

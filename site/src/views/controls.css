@@ -5,3 +5,11 @@
 
 .stepper { display: flex; align-items: center; gap: 0.25rem }
 .stepper input { flex: 1; min-width: 0 }
+
+.transport { display: flex; flex-wrap: wrap; align-items: center; justify-content: center; gap: 0.5rem }
+.transport button { min-height: 2.5rem; padding-inline: 0.9rem; border-radius: 2rem }
+.play { min-width: 7.6rem; font-weight: 700 }
+.linger[aria-pressed="true"] { background: var(--lotus); color: var(--ink) }
+.tempo { display: flex; align-items: center; gap: 0.5rem; color: var(--muted-foreground); font-weight: 400 }
+.tempo input { width: 5rem }
+.tempo span { min-width: 3.7rem; white-space: nowrap }

@@ -1,6 +1,7 @@
 // What's said and done under the pool.
 import icons { Icon }
 import ../rules/words
+import ../state/player
 import ../state/pond
 
 pub view Caption() {
@@ -15,7 +16,8 @@ pub view Caption() {
 
 fn outlook() -> Text {
   if pond.next_change is some(change) {
-    return "Next: {words.describe(change)} ({words.place_of(change)})"
+    lead = if player.is_lingering { "Lingering before" } else { "Next" }
+    return "{lead}: {words.describe(change)} ({words.place_of(change)})"
   }
 
   if pond.stage > 0 { return "Fully grown. This is the frog tune." }
@@ -23,12 +25,41 @@ fn outlook() -> Text {
 }
 
 pub view Controls() {
+  <Stepper/>
+  <div class="transport">
+    <button class="primary play" on.click={player.play_or_pause()}>
+      <Icon name={if player.is_playing { icons.pause } else { icons.play }}/>
+      if player.is_playing { "Pause" } else if player.is_finished { "Grow again" } else { "Play" }
+    </button>
+    <button class="linger" aria-pressed={player.is_lingering} on.click={player.toggle_lingering()}>
+      <Icon name={icons.repeat}/>"Linger"
+    </button>
+    <Tempo/>
+  </div>
+}
+
+view Tempo() {
+  <label class="tempo">
+    <input
+      type="range"
+      aria-label="Tempo"
+      min="60"
+      max="300"
+      step="10"
+      value={player.beats_a_minute}
+      on.input={player.set_tempo(value)}
+    />
+    <span>"{player.beats_a_minute} bpm"</span>
+  </label>
+}
+
+view Stepper() {
   <div class="stepper">
     <button
       class="ghost icon"
       aria-label="Previous stage"
       disabled={pond.stage == 0}
-      on.click={pond.go_to(pond.stage - 1)}
+      on.click={player.jump_to(pond.stage - 1)}
     >
       <Icon name={icons.chevron_left}/>
     </button>
@@ -38,13 +69,13 @@ pub view Controls() {
       min="0"
       max={pond.growth.last_stage()}
       value={pond.stage}
-      on.input={pond.go_to(value)}
+      on.input={player.jump_to(value)}
     />
     <button
       class="ghost icon"
       aria-label="Next stage"
       disabled={pond.is_at_last_stage}
-      on.click={pond.go_to(pond.stage + 1)}
+      on.click={player.jump_to(pond.stage + 1)}
     >
       <Icon name={icons.chevron_right}/>
     </button>

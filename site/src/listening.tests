@@ -1,0 +1,73 @@
+// Page tests of what's heard.
+import test_tabs { css, wait }
+import ./sound/speaker { Speaker }
+import ./visits { SilentSpeaker, caption, heard, open_small_pond, outlook, play_slowly, tones }
+
+with test_tabs, Speaker = SilentSpeaker {}
+
+test "each lap makes one more change, and the music stops after the frog's" {
+  tab = open_small_pond()
+  play_slowly(tab)
+  wait(1900ms)
+  expect heard() == "C4 D4 E5" and caption(tab) == "Tadpole stage 0 of 3"
+  wait(200ms)
+  expect caption(tab) == "Two-legged tadpole stage 1 of 3"
+  wait(10s)
+  expect heard() == "C4 D4 E5 " + "C4 D4 " + "C4 E4 " + "C4 E4 G3"
+  expect caption(tab) == "Frog stage 3 of 3"
+  tab.click("Grow again")
+  expect caption(tab) == "Tadpole stage 0 of 3" and tab.is_visible("Pause")
+}
+
+test "notes are sung on time, for their length, in a voice that grows" {
+  play_slowly(open_small_pond())
+  wait(10s)
+  times = Speaker.sing.calls.map(call => call.args.time)
+  expect times.map(time => (time - times[0]).round_to(3))
+    == [0.0, 0.5, 1.0, 2.0, 2.5, 4.0, 4.5, 6.0, 6.5, 7.5]
+  expect tones().map(tone => tone.seconds) == [0.5, 0.5, 1.0, 0.5, 0.5, 0.5, 0.25, 0.5, 0.25, 0.5]
+  expect tones().map(tone => (tone.maturity * 3.0).to_fixed(0)).join("") == "0001122333"
+  expect tones().map(tone => if tone.is_new { "*" } else { "." }).join("") == "......*..*"
+}
+
+test "lingering repeats a stage until it's turned off" {
+  tab = open_small_pond()
+  tab.click("Next stage")
+  tab.click("Linger")
+  play_slowly(tab)
+  wait(5s)
+  expect outlook(tab).starts_with("Lingering before: Shift D4")
+  tab.click("Linger")
+  wait(2s)
+  expect heard() == "C4 D4 " + "C4 D4 " + "C4 D4 " + "C4 E4"
+}
+
+test "the frog can linger too" {
+  tab = open_small_pond()
+  tab.type("Stage", "3")
+  tab.click("Linger")
+  play_slowly(tab)
+  wait(3900ms)
+  expect heard() == "C4 E4 G3 C4 E4 G3"
+}
+
+test "a pause is silent, and play goes on from the same place" {
+  tab = open_small_pond()
+  play_slowly(tab)
+  wait(800ms)
+  tab.click("Pause")
+  wait(5s)
+  expect heard() == "C4 D4" and Speaker.hush.calls.size == 1
+  tab.click("Play")
+  wait(300ms)
+  expect heard() == "C4 D4 E5"
+}
+
+test "a jump to another stage plays it from the top" {
+  tab = open_small_pond()
+  play_slowly(tab)
+  wait(1800ms)
+  tab.type("Stage", "2")
+  wait(1900ms)
+  expect heard() == "C4 D4 E5 " + "C4 E4" and caption(tab) == "Froglet stage 2 of 3"
+}

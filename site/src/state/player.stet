@@ -1,0 +1,108 @@
+// Plays the pool's tune lap after lap, and moves on a stage between laps.
+import ../rules/note { steps_per_bar, steps_per_beat }
+import ../sound/speaker { Speaker, Tone, now }
+import ./pond
+
+// Sounds are sent this many seconds ahead, so that a timer that's a little late isn't heard.
+const lead_seconds = 0.07
+
+pub var is_playing = false
+pub var is_lingering = false
+pub var beats_a_minute = 180
+
+// The step of the lap that's being played, or that play will go on from.
+pub var step = 0
+var step_began = 0.0
+
+// Counting the jumps to another stage lets `perform` start over at each one.
+var jumps = 0
+var has_played_out = false
+
+pub live is_finished = @has_played_out and pond.is_at_last_stage and not @is_lingering
+live step_seconds = 60.0 / F64(@beats_a_minute * steps_per_beat)
+
+pub fn play() {
+  if @is_finished { jump_to(0) }
+  Speaker.wake()
+  @has_played_out = false
+  @is_playing = true
+}
+
+pub fn pause() {
+  Speaker.hush()
+  @is_playing = false
+}
+
+pub fn play_or_pause() {
+  if @is_playing { pause() } else { play() }
+}
+
+pub fn toggle_lingering() { @is_lingering = not @is_lingering }
+
+pub fn set_tempo(tempo: Int) { @beats_a_minute = tempo }
+
+// The lap starts again, so that the stage is heard whole before the next change.
+pub fn jump_to(stage: Int) {
+  Speaker.hush()
+  pond.go_to(stage)
+  @step = 0
+  @has_played_out = false
+  @jumps += 1
+}
+
+task perform {
+  run while @is_playing
+  restart on @jumps
+
+  @step_began = now()
+  loop {
+    sound_step(@step_began + lead_seconds)
+    due = @step_began + @step_seconds
+    await sleep(Duration.from_ms(((due - now()) * 1000.0).to_int_clamped(low: 0)))
+
+    // After a stall the tune carries on from here, and doesn't rush to catch up.
+    @step_began = max(due, now() - lead_seconds)
+    @step += 1
+    if @step >= pond.lap_steps { finish_lap() }
+    if not @is_playing { return }
+  }
+}
+
+fn sound_step(time: F64) {
+  if @step % (steps_per_bar / 2) == 0 { Speaker.pulse(@step % steps_per_bar == 0, time) }
+  if pond.tune.note_at(@step) is some(note) and note.start == @step {
+    seconds = F64(note.length) * @step_seconds
+    is_new = pond.latest_change?.given() == note
+    Speaker.sing(Tone { pitch: note.pitch, seconds, maturity: pond.maturity, is_new }, time)
+  }
+}
+
+fn finish_lap() {
+  @step = 0
+  if @is_lingering { return }
+  if pond.is_at_last_stage {
+    @is_playing = false
+    @has_played_out = true
+  } else {
+    pond.go_to(pond.stage + 1)
+  }
+}
+
+// How far around the lap the music is, in steps, for drawing.
+pub live position = F64(@step)
+  + if @is_playing {
+    ((@frame_time - @step_began) / @step_seconds).clamp(0.0, 1.0)
+  } else {
+    0.0
+  }
+
+var frame_time = 0.0
+
+task follow_frames {
+  run while @is_playing
+
+  loop {
+    _ = await Window.next_frame()
+    @frame_time = now()
+  }
+}
