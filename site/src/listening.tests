@@ -71,3 +71,13 @@ test "a jump to another stage plays it from the top" {
   wait(1900ms)
   expect heard() == "C4 D4 E5 " + "C4 E4" and caption(tab) == "Froglet stage 2 of 3"
 }
+
+test "the swimmer is beside the note that's sounding" {
+  tab = open_small_pond()
+  play_slowly(tab)
+  wait(600ms)
+  expect tab.texts(css(".pool .sounding")) == ["D"]
+  tab.click("Pause")
+  expect tab.attribute(css(".swimmer"), "transform") == "rotate(90.0)"
+  expect tab.count(css(".pool .sounding")) == 0
+}

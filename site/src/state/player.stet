@@ -19,6 +19,7 @@ var jumps = 0
 var has_played_out = false
 
 pub live is_finished = @has_played_out and pond.is_at_last_stage and not @is_lingering
+pub live sounding = if @is_playing { pond.tune.note_at(@step) } else { none }
 live step_seconds = 60.0 / F64(@beats_a_minute * steps_per_beat)
 
 pub fn play() {
@@ -70,7 +71,7 @@ task perform {
 
 fn sound_step(time: F64) {
   if @step % (steps_per_bar / 2) == 0 { Speaker.pulse(@step % steps_per_bar == 0, time) }
-  if pond.tune.note_at(@step) is some(note) and note.start == @step {
+  if @sounding is some(note) and note.start == @step {
     seconds = F64(note.length) * @step_seconds
     is_new = pond.latest_change?.given() == note
     Speaker.sing(Tone { pitch: note.pitch, seconds, maturity: pond.maturity, is_new }, time)
@@ -88,15 +89,11 @@ fn finish_lap() {
   }
 }
 
-// How far around the lap the music is, in steps, for drawing.
-pub live position = F64(@step)
-  + if @is_playing {
-    ((@frame_time - @step_began) / @step_seconds).clamp(0.0, 1.0)
-  } else {
-    0.0
-  }
-
 var frame_time = 0.0
+live part_of_step = ((@frame_time - @step_began) / @step_seconds).clamp(0.0, 1.0)
+
+// How far around the lap the music is, in steps. It moves with every frame, for drawing.
+pub live position = F64(@step) + (if @is_playing { @part_of_step } else { 0.0 })
 
 task follow_frames {
   run while @is_playing

@@ -2,6 +2,7 @@
 import ../rules/change { Change }
 import ../rules/notation { pitch_letter, pitch_name }
 import ../rules/note { Note, steps_per_bar, steps_per_beat }
+import ../state/player
 import ../state/pond
 import ./creature { Creature }
 import ./ring { Ring, point_at }
@@ -15,15 +16,20 @@ pub view Pool() {
 
   <svg
     class="pool"
+    class.playing={player.is_playing}
     viewBox="-300 -300 600 600"
     role="img"
     aria-label="The pool, with {if @notes.is_empty() { "no notes" } else { @names }}"
   >
     <Water/>
     <BeatLines/>
+    <Swimmer/>
     if pond.next_change is some(change) { <ComingChange change={change} key={change}/> }
     for note in @notes key note { <FloatingNote note={note}/> }
-    <g class="portrait" transform="scale(1.12)"><Creature maturity={pond.maturity}/></g>
+    <g class="portrait" class.singing={player.sounding?.start == player.step}>
+      <circle class="splash" r="60" key={pond.stage}/>
+      <Creature maturity={pond.maturity}/>
+    </g>
   </svg>
 }
 
@@ -38,13 +44,29 @@ view BeatLines() {
   }
 }
 
+const lane_radius = 260
+
+// The swimmer is the playhead. Each note sounds as it passes.
+view Swimmer() {
+  <g class="swimmer" transform="rotate({@layout.angle(player.position).to_degrees().to_fixed(1)})">
+    <path class="playhead" d="M 0 {14.0 - ring.inner_radius} V {-lane_radius}"/>
+    <g transform="translate(0 {-lane_radius}) rotate(90) scale(0.42)">
+      <Creature maturity={pond.maturity}/>
+    </g>
+  </g>
+}
+
 view FloatingNote(note: Note) {
   live middle = @layout.middle_of(note)
 
   <g
     class="note from-{pond.growth.origin_of(note).name}"
     class.newest={pond.latest_change?.given() == note}
+    class.sounding={player.sounding == note}
   >
+    if player.is_playing and player.step >= note.start {
+      <circle class="ripple" cx={@middle.x} cy={@middle.y} r="46"/>
+    }
     <path d={@layout.outline(note)}/>
     <text x={@middle.x} y={@middle.y}>{pitch_letter(note.pitch)}</text>
   </g>
