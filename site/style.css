@@ -3,7 +3,7 @@
 @palette { color: #a3e06b }
 
 /* The page is always a pond at dusk, whatever the device prefers. */
-:root, .dark {
+:root:has(.dark), .dark {
   --tadpole: #b3b0ff;
   --both: #f6ecd0;
   --frog: #a3e06b;
