@@ -26,6 +26,9 @@
 
 h2 { font-family: var(--font-heading) }
 
+.panel { min-width: 0; padding: 0.7rem; border: 1px solid var(--border); border-radius: 1rem; background: var(--card) }
+.panel h2 { font-size: 1.2rem }
+
 /* A note is colored by the tune that it belongs to, wherever it's drawn. */
 .from-tadpole { --tint: var(--tadpole) }
 .from-both { --tint: var(--both) }

@@ -7,3 +7,14 @@ h1 i { font-weight: 400 }
 
 .poolside { display: flex; flex-direction: column; gap: 0.5rem; min-width: 0 }
 .basin { width: min(100%, max(20rem, 100dvh - 19.5rem)); margin-inline: auto }
+
+main {
+  display: grid;
+  gap: 1.1rem;
+  grid-template: "pool" "editors" / minmax(0, 1fr);
+}
+.poolside { grid-area: pool }
+
+@media (min-width: 74rem) {
+  main { grid-template: "editors pool" / minmax(0, 1fr) minmax(0, 1fr) }
+}

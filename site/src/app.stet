@@ -2,6 +2,7 @@ import widgets/toasts
 import ./sound/speaker { Speaker }
 import ./sound/web_audio { WebAudio }
 import ./views/controls { Caption, Controls }
+import ./views/editor { Editors }
 import ./views/pool { Pool }
 import ./views/toolbar { Toolbar }
 
@@ -26,6 +27,7 @@ view Page() {
         <Caption/>
         <Controls/>
       </section>
+      <Editors/>
     </main>
     <toasts.ToastList/>
   </div>

@@ -40,3 +40,26 @@ pub fn play_slowly(tab: BrowserTab) {
   tab.type("Tempo", "120")
   tab.click("Play")
 }
+
+pub fn grid_named(label: Str) -> Text { css(".grid[aria-label='{label}']") }
+
+// Points at the left part of a cell in the grid with this label. The step may have a fraction.
+pub fn point_at_cell(tab: BrowserTab, grid: Str, step: F64, pitch: Str) {
+  rows = "E5 D5 C5 B4 A4 G4 F4 E4 D4 C4 B3 A3 G3".words().list()
+  row = rows.find(pitch) else panic("that isn't a pitch")
+  tab.point_at(grid_named(grid), 27.0 + step * 15.0, 9.0 + F64(row) * 19.0)
+}
+
+pub fn click_cell(tab: BrowserTab, grid: Str, step: F64, pitch: Str) {
+  point_at_cell(tab, grid, step, pitch)
+  tab.pointer_down()
+  tab.pointer_up()
+}
+
+// Both tunes in full, as the page's link gives them, with an arrow between.
+pub fn tunes(tab: BrowserTab) -> Text {
+  tab.click("Copy link")
+  parts = (tab.copied() else "").replace("+", " ").replace("&", "=")
+  values = parts.split('=').list()
+  "{values[1]} > {values[3]}"
+}

@@ -1,5 +1,5 @@
 // Plays the pool's tune lap after lap, and moves on a stage between laps.
-import ../rules/note { steps_per_bar, steps_per_beat }
+import ../rules/note { Pitch, steps_per_bar, steps_per_beat }
 import ../sound/speaker { Speaker, Tone, now }
 import ./pond
 
@@ -49,6 +49,14 @@ pub fn jump_to(stage: Int) {
   @step = 0
   @has_played_out = false
   @jumps += 1
+}
+
+// Sounds a note that's being written, unless that would clash with the music.
+pub fn audition(pitch: Pitch, role: pond.Role) {
+  if @is_playing { return }
+  Speaker.wake()
+  Speaker.hush()
+  Speaker.sing(Tone { pitch, seconds: 0.25, maturity: role.maturity }, now())
 }
 
 task perform {

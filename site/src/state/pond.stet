@@ -1,9 +1,15 @@
 // The two tunes, the order of the changes between them, and the stage that the pool is at.
 import router
 import widgets/toasts
+import ../rules/tune { Tune }
 import ../rules/growth { Growth }
 import ../rules/recipe { Recipe }
 import ../rules/songbook { Song }
+
+pub table Role | title: Str | maturity: F64 {
+  tadpole      | "Tadpole"  | 0.0
+  frog         | "Frog"     | 1.0
+}
 
 data Pond { growth: Growth, stage: Int = 0 } where 0 <= stage <= growth.last_stage()
 
@@ -19,6 +25,24 @@ pub live latest_change = @growth.changes.get(@stage - 1)
 pub live next_change = @growth.changes.get(@stage)
 
 pub fn go_to(wanted: Int) { @pond.stage = wanted.clamp(0, @growth.last_stage()) }
+
+pub fn tune_of(role: Role) -> Tune {
+  if role == :tadpole { @growth.tadpole } else { @growth.frog }
+}
+
+// The stages in between are all new, so the pool starts over, unless it's showing the frog.
+pub fn set_tune(role: Role, written: Tune) {
+  if written == tune_of(role) { return }
+  (tadpole, frog) = if role == :tadpole {
+    (written, @growth.frog)
+  } else {
+    (@growth.tadpole, written)
+  }
+
+  regrown = Growth(tadpole, frog).smoothed()
+  shows_frog = @stage > 0 and @is_at_last_stage
+  @pond = Pond { growth: regrown, stage: if shows_frog { regrown.last_stage() } else { 0 } }
+}
 
 task open_link {
   tadpole = router.query("tadpole") else return

@@ -1,0 +1,83 @@
+// Page tests of writing the two tunes.
+import test_tabs { BrowserTab, css }
+import ./sound/speaker { Speaker }
+import ./visits {
+  SilentSpeaker, caption, click_cell, grid_named, heard, open_pond, open_small_pond, point_at_cell,
+  pool_notes, tunes,
+}
+
+with test_tabs, Speaker = SilentSpeaker {}
+
+fn drag(tab: BrowserTab, from: (F64, Str), to: (F64, Str)) {
+  point_at_cell(tab, "Tadpole tune", from.0, from.1)
+  tab.pointer_down()
+  point_at_cell(tab, "Tadpole tune", to.0, to.1)
+}
+
+test "what's written in the grids is heard, and becomes the first and last stages" {
+  tab = open_pond("", "")
+  click_cell(tab, "Frog tune", 31.0, "G3")
+  drag(tab, (0.0, "E5"), (2.0, "C5"))
+  tab.pointer_up()
+  expect tunes(tab) == "E5:3 > -:31 G3:1" and heard() == "G3 E5"
+  expect pool_notes(tab) == "E5"
+  tab.type("Stage", "2")
+  expect pool_notes(tab) == "G3"
+}
+
+test "a note is drawn in its own cells, with the other tune behind it" {
+  tab = open_pond("-:2 D5:3", "G3:1")
+  box = css(".editor.from-tadpole .written .body")
+  expect ["x", "y", "width"].map(name => tab.attribute(box, name) else "") == ["55", "20", "43"]
+  expect tab.attribute(css(".editor.from-tadpole .other"), "y") == "229"
+  expect tab.count(css(".editor .from-both")) == 0
+  click_cell(tab, "Tadpole tune", 0.0, "G3")
+  expect tab.texts(css(".editor .from-both")) == ["G", "G"]
+}
+
+test "a note is moved by its body, stretched by its end and erased by a click" {
+  tab = open_pond("C4:2", "G4:1")
+  drag(tab, (1.0, "C4"), (3.0, "E4"))
+  tab.pointer_up()
+  expect tunes(tab) == "-:2 E4:2 > G4:1"
+  drag(tab, (3.6, "E4"), (6.0, "A4"))
+  tab.pointer_up()
+  expect tunes(tab) == "-:2 E4:5 > G4:1"
+  click_cell(tab, "Tadpole tune", 4.0, "E4")
+  expect tunes(tab) == " > G4:1"
+}
+
+test "a drag is shown as it goes, and Escape calls it off" {
+  tab = open_pond("C4:2 D4:2", "G4:1")
+  drag(tab, (0.0, "A4"), (9.0, "A4"))
+  expect tab.texts(css(".editor.from-tadpole .written")) == ["A"]
+  tab.press("escape")
+  tab.pointer_up()
+  expect tunes(tab) == "C4:2 D4:2 > G4:1"
+}
+
+test "a click on the names of the pitches writes nothing" {
+  tab = open_pond("C4:2", "G4:1")
+  click_cell(tab, "Tadpole tune", -1.0, "E4")
+  expect tunes(tab) == "C4:2 > G4:1"
+}
+
+test "a finger drags a note, whatever a second finger does" {
+  tab = open_pond("E5:2", "G4:1")
+  grid = grid_named("Tadpole tune")
+  tab.finger_down(grid, 30.0, 9.0)
+  tab.finger_move(grid, 60.0, 28.0)
+  tab.finger_down(grid, 200.0, 200.0, finger: 2)
+  tab.finger_up(finger: 2)
+  tab.finger_move(grid, 90.0, 47.0)
+  tab.finger_up()
+  expect tunes(tab) == "-:4 C5:2 > G4:1"
+}
+
+test "writing takes the pool back to the tadpole, unless it's at the frog" {
+  tab = open_small_pond()
+  (stage, expected) = each(("2", "Tadpole stage 0 of 2"), ("3", "Frog stage 2 of 2"))
+  tab.type("Stage", stage)
+  click_cell(tab, "Frog tune", 6.0, "G3")
+  expect caption(tab) == expected
+}

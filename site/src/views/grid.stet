@@ -1,0 +1,75 @@
+// The grid on which a tune is written with the pointer.
+import ../rules/note { Note }
+import ../rules/writing { Gesture, Grip, note_in }
+import ../state/player
+import ../state/pond { Role }
+import ./sheet { Handle, NoteBox, Paper, Spot, WrittenNote }
+
+// The pointer's id keeps a second finger from taking over the first one's gesture.
+data Press { pointer: Int, gesture: Gesture }
+
+pub view Grid(role: Role) {
+  var press: Press? = none
+
+  live tune = pond.tune_of(role)
+  live shown = @press?.gesture.preview(@tune) else @tune
+  live other_tune = pond.tune_of(if role == :tadpole { :frog } else { :tadpole })
+
+  fn begin(event: PointerEvent) {
+    spot = Spot(event)
+    if event.button != 0 or spot.is_in_margin() or @press is not none { return }
+    cell = spot.nearest_cell()
+    gesture = Gesture { grip: grip_on(note_in(@tune, cell), spot), from: cell, to: cell }
+    @press = Press { pointer: event.id, gesture }
+
+    // A finger may only be starting to scroll, so its note isn't heard until it lifts.
+    if not event.touch { player.audition(cell.pitch, role) }
+  }
+
+  fn follow(event: PointerEvent) {
+    if edit @press is some(press) and press.pointer == event.id {
+      pitch = press.gesture.note().pitch
+      press.gesture.move_to(Spot(event).nearest_cell())
+      if press.gesture.note().pitch != pitch { player.audition(press.gesture.note().pitch, role) }
+    }
+  }
+
+  fn finish(event: PointerEvent) {
+    Press { pointer, gesture } = @press else return
+    if pointer != event.id { return }
+    if event.touch { player.audition(gesture.note().pitch, role) }
+    pond.set_tune(role, gesture.finish(@tune))
+    @press = none
+  }
+
+  <svg
+    class="grid"
+    viewBox="0 0 {sheet.width} {sheet.height}"
+    role="application"
+    aria-label="{role.title} tune"
+    tabindex="0"
+    on.pointerdown={begin(event)}
+    on.pointermove={follow(event)}
+    on.pointerup={finish(event)}
+    on.pointercancel={@press = none}
+    on.blur={@press = none}
+    on.keydown.escape={@press = none}
+    // A finger that's on a note drags it, and one that's anywhere else scrolls.
+    on.touchmove={
+      if @press is some(press) and press.gesture.grip != :empty_cell { event.prevent_default() }
+    }
+  >
+    <Paper lap_steps={pond.lap_steps}/>
+    for note in @other_tune.notes() key note { <NoteBox class="other" note={note}/> }
+    for note in @shown.notes() key note {
+      <WrittenNote class="written" class.from-both={@other_tune.has(note)} note={note}/>
+    }
+    // These stay put during a drag, since a touch is lost if the element that it began on goes.
+    for note in @tune.notes() key note { <Handle note={note}/> }
+  </svg>
+}
+
+fn grip_on(found: Note?, spot: Spot) -> Grip {
+  note = found else return :empty_cell
+  if spot.is_at_end_of(note) { :end(note) } else { :body(note) }
+}

@@ -1,0 +1,92 @@
+// The paper that a tune is written on, and where things go on it.
+import ../rules/notation { pitch_letter, pitch_name }
+import ../rules/note { Note, pitch_count, step_count, steps_per_bar, steps_per_beat }
+import ../rules/writing { Cell }
+
+const margin = 24
+const step_width = 15
+const row_height = 19
+
+// A note is stretched by this much of its right end.
+const grip_width = 6
+
+pub const width = margin + step_count * step_width
+pub const height = pitch_count * row_height
+
+fn left_of(step: Int) -> Int { margin + step * step_width }
+fn top_of(pitch: Int) -> Int { (pitch_count - 1 - pitch) * row_height }
+
+// A pointer's place on the sheet, at whatever size that's drawn.
+pub type Spot { x: F64, y: F64 }
+
+pub fn Spot.new(event: PointerEvent) -> Spot {
+  scale = F64(width) / event.width
+  Spot { x: event.x * scale, y: event.y * scale }
+}
+
+pub fn Spot.nearest_cell(self) -> Cell {
+  step = ((@x - F64(margin)) / F64(step_width)).floor().to_int_clamped(0, step_count - 1)
+  row = (@y / F64(row_height)).floor().to_int_clamped(0, pitch_count - 1)
+  Cell { step, pitch: pitch_count - 1 - row }
+}
+
+pub fn Spot.is_in_margin(self) -> Bool { @x < F64(margin) }
+pub fn Spot.is_at_end_of(self, note: Note) -> Bool { @x >= F64(left_of(note.end()) - grip_width) }
+
+// The bars that neither tune reaches aren't played, so they're shaded.
+pub view Paper(lap_steps: Int) {
+  for pitch in 0..pitch_count {
+    <g class="pitch-row" class.tonic={pitch_letter(pitch) == "C"}>
+      <rect x={margin} y={top_of(pitch)} width={width - margin} height={row_height - 1}/>
+      <text x={margin - 5} y={top_of(pitch) + 13}>{pitch_name(pitch)}</text>
+    </g>
+  }
+  for step in 1..step_count {
+    <path
+      class="rule"
+      class.beat={step % steps_per_beat == 0}
+      class.bar={step % steps_per_bar == 0}
+      d="M {left_of(step)} 0 v {height - 1}"
+    />
+  }
+  <rect class="unplayed" x={left_of(lap_steps)} width={width - left_of(lap_steps)} height={height}/>
+}
+
+pub view NoteBox(note: Note, ...rect) {
+  <rect
+    x={left_of(note.start) + 1}
+    y={top_of(note.pitch) + 1}
+    width={note.length * step_width - 2}
+    height={row_height - 3}
+    rx="5"
+    ...
+  />
+}
+
+pub view WrittenNote(note: Note, ...g) {
+  <g ...>
+    <NoteBox class="body" note={note}/>
+    <text class="letter" x={left_of(note.start) + 4} y={top_of(note.pitch) + 13}>
+      {pitch_letter(note.pitch)}
+    </text>
+  </g>
+}
+
+// What the pointer finds over a note.
+pub view Handle(note: Note) {
+  <g class="handle">
+    <rect
+      x={left_of(note.start)}
+      y={top_of(note.pitch)}
+      width={note.length * step_width}
+      height={row_height}
+    />
+    <rect
+      class="grip"
+      x={left_of(note.end()) - grip_width}
+      y={top_of(note.pitch)}
+      width={grip_width}
+      height={row_height}
+    />
+  </g>
+}
