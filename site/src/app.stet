@@ -1,6 +1,8 @@
 import widgets/toasts
+import widgets/tooltips
 import ./sound/speaker { Speaker }
 import ./sound/web_audio { WebAudio }
+import ./views/change_list { ChangeList }
 import ./views/controls { Caption, Controls }
 import ./views/editor { Editors }
 import ./views/pool { Pool }
@@ -28,7 +30,9 @@ view Page() {
         <Controls/>
       </section>
       <Editors/>
+      <ChangeList/>
     </main>
     <toasts.ToastList/>
+    <tooltips.Tooltips/>
   </div>
 }

@@ -37,6 +37,7 @@ pub fn heard() -> Text { tones().map(tone => pitch_name(tone.pitch)).join(" ") }
 
 // At this tempo a bar takes two seconds.
 pub fn play_slowly(tab: BrowserTab) {
+  tab.set_frame_rate(4)
   tab.type("Tempo", "120")
   tab.click("Play")
 }

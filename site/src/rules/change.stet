@@ -23,6 +23,13 @@ pub fn Change.given(self) -> Note? {
   }
 }
 
+// Where the note starts before the change, or where a new one goes.
+pub fn Change.start(self) -> Int {
+  match self {
+    :add(note) | :remove(note) | :shift(note, _) => note.start
+  }
+}
+
 // Two notes are related if they're near enough for one to be heard as a shift of the other.
 pub fn are_related(a: Note, b: Note) -> Bool {
   (a.pitch - b.pitch).abs() <= farthest_shift

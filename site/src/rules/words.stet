@@ -22,12 +22,7 @@ pub fn describe(change: Change) -> Text {
   }
 }
 
-// Where the note is before the change, or where a new one goes.
-pub fn place_of(change: Change) -> Text {
-  match change {
-    :add(note) | :remove(note) | :shift(note, _) => place(note.start)
-  }
-}
+pub fn place_of(change: Change) -> Text { place(change.start()) }
 
 fn differences(from: Note, to: Note) -> List<Text> {
   var parts = List<Text>()

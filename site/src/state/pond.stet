@@ -1,4 +1,5 @@
 // The two tunes, the order of the changes between them, and the stage that the pool is at.
+import random
 import router
 import widgets/toasts
 import ../rules/tune { Tune }
@@ -42,6 +43,27 @@ pub fn set_tune(role: Role, written: Tune) {
   regrown = Growth(tadpole, frog).smoothed()
   shows_frog = @stage > 0 and @is_at_last_stage
   @pond = Pond { growth: regrown, stage: if shows_frog { regrown.last_stage() } else { 0 } }
+}
+
+fn reorder(reordered: Growth) { @pond = Pond { growth: reordered, stage: @stage } }
+
+pub fn order_smoothly() { reorder(@growth.smoothed()) }
+
+pub fn order_by_time() {
+  reorder(@growth.following(@growth.changes.sorted_by(change => change.start())))
+}
+
+pub fn shuffle() {
+  var wish = copy @growth.changes, dice = random.new(u32(Random.below(1 << 32)))
+  dice.shuffle(edit wish)
+  reorder(@growth.following(wish))
+}
+
+// Returns false if the change couldn't go all the way, because others had to stay ahead of it.
+pub fn move_change(from: Int, to: Int) -> Bool {
+  change = @growth.changes[from]
+  reorder(@growth.with_change_moved(from, to))
+  @growth.changes[to] == change
 }
 
 task open_link {

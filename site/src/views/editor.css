@@ -3,6 +3,6 @@
 .hint b { color: var(--both) }
 
 header { display: flex; flex-wrap: wrap; align-items: center; gap: 0.4rem; margin-bottom: 0.5rem }
-h2 { margin-inline-end: auto; color: var(--tint) }
+h2 { margin: 0 auto 0 0; color: var(--tint) }
 .mascot { width: 2.3rem; rotate: 30deg }
 .scroller { overflow-x: auto; padding: 3px }

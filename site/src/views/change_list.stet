@@ -1,0 +1,101 @@
+// The list of changes, in which each row leads to the stage that its change makes.
+import page
+import extra/sortable { Sortable }
+import widgets/toasts
+import ../rules/change { Change }
+import ../rules/words
+import ../state/player
+import ../state/pond
+import ./thumbnail { Thumbnail }
+
+fn label(change: Change) -> Text { "{words.describe(change)}, {words.place_of(change)}" }
+
+fn drop(move: sortable.Move<Change>) {
+  if pond.move_change(move.from.index, move.to.index) { return }
+  toasts.show(
+    if move.to.index < move.from.index {
+      "That change can't come any sooner. Another has to make room for it, or two notes would overlap."
+    } else {
+      "That change can't come any later. It has to make room for another, or two notes would overlap."
+    }
+  )
+}
+
+pub view ChangeList() {
+  live changes = pond.growth.changes
+
+  // Only the list is scrolled, so that the page doesn't jump while someone is reading or writing.
+  task keep_stage_in_view {
+    restart on pond.stage
+
+    await next_draw()
+    frame = page.rect("#stages") else return
+    first = page.rect(".first-stage") else return
+    row = page.rect("[aria-current=step]") else return
+    if frame.y <= row.y and row.y + row.height <= frame.y + frame.height { return }
+    Window.scroll("stages", 0, (row.y - first.y - frame.height / 2.0).to_int_clamped(low: 0))
+  }
+
+  <section class="changes panel">
+    <header>
+      <h2>{@changes.size.with_noun("change", "changes")}</h2>
+      <span
+        class="roughness"
+        tabindex="0"
+        data-tip="The leaps and silences of every stage, added up. Lower is smoother."
+      >
+        "Roughness {pond.growth.roughness().with_commas()}"
+      </span>
+    </header>
+    <fieldset class="orders" aria-label="Put the changes in order" disabled={@changes.size < 2}>
+      <button class="small" on.click={pond.order_smoothly()}>"Smooth"</button>
+      <button class="small" on.click={pond.order_by_time()}>"Start to end"</button>
+      <button class="small" on.click={pond.shuffle()}>"Shuffle"</button>
+    </fieldset>
+    <div id="stages" class="stages">
+      <div class="first-stage"><StageButton stage={0}/></div>
+      <Sortable
+        items={@changes}
+        id={change => change}
+        name={label}
+        label="Changes"
+        on.move={drop(value)}
+      >
+        view row(change) {
+          if @changes.find(change) is some(at) { <StageButton stage={at + 1}/> }
+        }
+      </Sortable>
+    </div>
+    <p class="hint">
+      if @changes.is_empty() {
+        "Once the tunes differ, their changes are listed here."
+      } else {
+        "Click a row to go there. Drag its handle to reorder."
+      }
+    </p>
+  </section>
+}
+
+view StageButton(stage: Int) {
+  live change = pond.growth.changes.get(stage - 1)
+
+  tune = pond.growth.stages.get(stage) else return
+
+  <button
+    class="plain stage"
+    class.reached={stage <= pond.stage}
+    aria-current={if stage == pond.stage { "step" } else { "false" }}
+    on.click={player.jump_to(stage)}
+  >
+    <span class="count">"{stage}"</span>
+    <span class="what">
+      if @change is some(change) {
+        <span>{words.describe(change)}</span>
+        <small>{words.place_of(change)}</small>
+      } else {
+        <span>"The tadpole tune"</span>
+      }
+    </span>
+    <Thumbnail tune={tune} come={@change?.given()} gone={@change?.taken()}/>
+  </button>
+}
