@@ -1,10 +1,12 @@
 // A recipe is a growth written down, to be saved or shared. It may have been changed by hand, so
 // the growth is always worked out afresh, and its order is only taken as a wish.
+import json { Json }
 import ./growth { Growth }
 import ./notation
 
 // The order has the place of each change in the list that matching gives.
 pub data Recipe { tadpole: Text, frog: Text, order: Text = "" }
+pub Recipe is Json
 
 pub fn Recipe.for_growth(growth: Growth) -> Recipe {
   matched = Growth(growth.tadpole, growth.frog).changes

@@ -1,11 +1,13 @@
 // The two tunes, the order of the changes between them, and the stage that the pool is at.
 import random
 import router
+import storage
+import extra/undo
 import widgets/toasts
-import ../rules/tune { Tune }
 import ../rules/growth { Growth }
 import ../rules/recipe { Recipe }
 import ../rules/songbook { Song }
+import ../rules/tune { Tune }
 
 pub table Role | title: Str | maturity: F64 {
   tadpole      | "Tadpole"  | 0.0
@@ -14,7 +16,11 @@ pub table Role | title: Str | maturity: F64 {
 
 data Pond { growth: Growth, stage: Int = 0 } where 0 <= stage <= growth.last_stage()
 
-var pond = Pond { growth: Growth(Song.twinkle.tune(), Song.ode_to_joy.tune()).smoothed() }
+const first_recipe = Recipe { tadpole: Song.twinkle.score, frog: Song.ode_to_joy.score }
+
+live saved = storage.slot("pond", first_recipe, on.outside_change: follow_other_tab())
+var pond = saved_pond()
+var history = undo.History<Pond>.new(max_steps: 200)
 
 pub live growth = @pond.growth
 pub live stage = @pond.stage
@@ -24,6 +30,8 @@ pub live maturity = @growth.maturity(@stage)
 pub live is_at_last_stage = @stage == @growth.last_stage()
 pub live latest_change = @growth.changes.get(@stage - 1)
 pub live next_change = @growth.changes.get(@stage)
+pub live can_undo = @history.can_undo()
+pub live can_redo = @history.can_redo()
 
 pub fn go_to(wanted: Int) { @pond.stage = wanted.clamp(0, @growth.last_stage()) }
 
@@ -31,21 +39,19 @@ pub fn tune_of(role: Role) -> Tune {
   if role == :tadpole { @growth.tadpole } else { @growth.frog }
 }
 
-// The stages in between are all new, so the pool starts over, unless it's showing the frog.
 pub fn set_tune(role: Role, written: Tune) {
-  if written == tune_of(role) { return }
-  (tadpole, frog) = if role == :tadpole {
-    (written, @growth.frog)
-  } else {
-    (@growth.tadpole, written)
-  }
-
-  regrown = Growth(tadpole, frog).smoothed()
-  shows_frog = @stage > 0 and @is_at_last_stage
-  @pond = Pond { growth: regrown, stage: if shows_frog { regrown.last_stage() } else { 0 } }
+  if role == :tadpole { regrow(written, @growth.frog) } else { regrow(@growth.tadpole, written) }
 }
 
-fn reorder(reordered: Growth) { @pond = Pond { growth: reordered, stage: @stage } }
+// The stages in between are all new, so the pool starts over, unless it's showing the frog.
+fn regrow(tadpole: Tune, frog: Tune) {
+  if tadpole == @growth.tadpole and frog == @growth.frog { return }
+  regrown = Growth(tadpole, frog).smoothed()
+  shows_frog = @stage > 0 and @is_at_last_stage
+  commit(Pond { growth: regrown, stage: if shows_frog { regrown.last_stage() } else { 0 } })
+}
+
+fn reorder(reordered: Growth) { commit(Pond { growth: reordered, stage: @stage }) }
 
 pub fn order_smoothly() { reorder(@growth.smoothed()) }
 
@@ -66,15 +72,51 @@ pub fn move_change(from: Int, to: Int) -> Bool {
   @growth.changes[to] == change
 }
 
+fn commit(next: Pond) {
+  if next.growth == @growth { return }
+  @history.record(@pond)
+  @pond = next
+  save()
+}
+
+pub fn undo_last() {
+  if @history.undo(edit @pond) { save() }
+}
+
+pub fn redo_last() {
+  if @history.redo(edit @pond) { save() }
+}
+
+// A link's tunes come out of the address once they're changed, or a reload would bring them back.
+fn save() {
+  @saved.set(Recipe.for_growth(@growth))
+  if is_from_link() { router.replace("?") }
+}
+
+fn saved_pond() -> Pond {
+  Pond { growth: @saved.value.grow() else first_recipe.grow() else panic("every score is a tune") }
+}
+
+// The history is cleared so that Undo can't erase the other tab's work.
+fn follow_other_tab() {
+  @history.clear()
+  if not is_from_link() { @pond = saved_pond() }
+}
+
+fn is_from_link() -> Bool { router.query("tadpole") is not none }
+
+// Opening a link saves nothing, and Undo leads from it back to one's own tunes.
 task open_link {
-  tadpole = router.query("tadpole") else return
-  if linked_growth(tadpole) is some(linked) {
+  if not is_from_link() { return }
+  if linked_recipe()?.grow() is some(linked) {
+    @history.record(@pond)
     @pond = Pond { growth: linked }
   } else {
     toasts.show("The tunes in that link couldn't be read.", kind: :error)
   }
 }
 
-fn linked_growth(tadpole: Str) -> Growth? {
-  Recipe { tadpole, frog: try router.query("frog"), order: router.query("order") else "" }.grow()
+fn linked_recipe() -> Recipe? {
+  (tadpole, frog) = (try router.query("tadpole"), try router.query("frog"))
+  Recipe { tadpole, frog, order: router.query("order") else "" }
 }

@@ -18,6 +18,12 @@ action copy_link() {
 
 pub view Toolbar() {
   <div class="row">
+    <button class="ghost" disabled={not pond.can_undo} on.click={pond.undo_last()}>
+      <Icon name={icons.undo_2}/>"Undo"
+    </button>
+    <button class="ghost" disabled={not pond.can_redo} on.click={pond.redo_last()}>
+      <Icon name={icons.redo_2}/>"Redo"
+    </button>
     <button on.click={copy_link()}><Icon name={icons.link}/>"Copy link"</button>
   </div>
 }

@@ -1,0 +1,53 @@
+// Page tests of undoing, and of what's kept between visits.
+import test_tabs { css, open_tab }
+import ./sound/speaker { Speaker }
+import ./visits { SilentSpeaker, caption, click_cell, open_pond, tunes }
+
+with test_tabs, Speaker = SilentSpeaker {}
+
+test "writing can be undone and redone, and a reload keeps whichever came last" {
+  tab = open_pond("C4:1", "G4:1")
+  click_cell(tab, "Frog tune", 1.0, "A4")
+  click_cell(tab, "Frog tune", 2.0, "B4")
+  tab.click("Undo")
+  tab.click("Undo")
+  expect tunes(tab) == "C4:1 > G4:1"
+  redoes = each(false, true)
+  if redoes { tab.click("Redo") }
+  tab.reload()
+  expect tunes(tab) == if redoes { "C4:1 > G4:1 A4:1" } else { "C4:1 > G4:1" }
+}
+
+test "an order is kept, and a button that changes nothing leaves nothing to undo" {
+  tab = open_tab("/")
+  tab.click("Smooth")
+  expect tab.is_disabled("Undo") and tab.is_disabled("Redo")
+  tab.click("Shuffle")
+  shuffled = tab.texts(css("li .what"))
+  tab.reload()
+  expect tab.texts(css("li .what")) == shuffled
+}
+
+test "opening a friend's link doesn't lose one's own tunes" {
+  tab = open_pond("", "G4:1")
+  click_cell(tab, "Tadpole tune", 0.0, "C4")
+  tab.visit("/?tadpole=D4:1&frog=E4:1")
+  expect tunes(tab) == "D4:1 > E4:1"
+  if each(false, true) { tab.click("Undo") } else { tab.visit("/") }
+  expect tunes(tab) == "C4:1 > G4:1"
+}
+
+test "another tab's work is shown, and can't be undone from this one" {
+  tab = open_tab("/")
+  tab.click("Shuffle")
+  tab.type("Stage", "9")
+  tab.store(:local, "pond", `{"tadpole": "C4:1", "frog": "D4:1"}`)
+  expect caption(tab) == "Tadpole stage 0 of 1" and tab.is_disabled("Undo")
+}
+
+test "saved tunes that are damaged give way to the usual ones" {
+  tab = open_tab("/")
+  tab.store(:local, "pond", each("croak", `{"tadpole": "C4:0", "frog": ""}`))
+  tab.reload()
+  expect caption(tab) == "Tadpole stage 0 of 12"
+}
