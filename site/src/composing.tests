@@ -81,3 +81,14 @@ test "writing takes the pool back to the tadpole, unless it's at the frog" {
   click_cell(tab, "Frog tune", 6.0, "G3")
   expect caption(tab) == expected
 }
+
+test "a tune can be taken from the songbook, swapped or cleared" {
+  tab = open_pond("D4:1", "G4:1")
+  tab.click("Song for the frog")
+  tab.click("Frogspawn")
+  expect tab.texts(css(".editor [aria-haspopup]")) == ["Your own tune", "Frogspawn"]
+  tab.click("Swap")
+  expect tunes(tab) == "C4:1 -:7 C4:1 -:7 C4:1 -:7 C4:1 > D4:1"
+  tab.click("Clear the tadpole tune")
+  expect tunes(tab) == " > D4:1"
+}

@@ -81,3 +81,24 @@ test "the swimmer is beside the note that's sounding" {
   expect tab.attribute(css(".swimmer"), "transform") == "rotate(90.0)"
   expect tab.count(css(".pool .sounding")) == 0
 }
+
+test "either tune can be heard once, even while lingering" {
+  tab = open_small_pond()
+  tab.set_frame_rate(4)
+  if each(false, true) { tab.click("Linger") }
+  tab.click("Hear the frog tune")
+  wait(3s)
+  tab.click("Hear the tadpole tune")
+  wait(3s)
+  expect heard() == "C4 E4 G3 " + "C4 D4 E5" and tab.is_visible("Play")
+}
+
+test "new tunes start from the top, whether or not the music is paused" {
+  tab = open_small_pond()
+  play_slowly(tab)
+  wait(3300ms)
+  for button in each(["Pause", "Swap", "Play"][..], ["Swap"][..]) { tab.click(button) }
+
+  wait(1900ms)
+  expect heard() == "C4 D4 E5 " + "C4 D4 " + "C4 E4 G3"
+}

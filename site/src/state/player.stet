@@ -17,6 +17,7 @@ var step_began = 0.0
 // Counting the jumps to another stage lets `perform` start over at each one.
 var jumps = 0
 var has_played_out = false
+var is_single_lap = false
 
 pub live is_finished = @has_played_out and pond.is_at_last_stage and not @is_lingering
 pub live sounding = if @is_playing { pond.tune.note_at(@step) } else { none }
@@ -26,6 +27,7 @@ pub fn play() {
   if @is_finished { jump_to(0) }
   Speaker.wake()
   @has_played_out = false
+  @is_single_lap = false
   @is_playing = true
 }
 
@@ -48,7 +50,15 @@ pub fn jump_to(stage: Int) {
   pond.go_to(stage)
   @step = 0
   @has_played_out = false
+  @is_single_lap = false
   @jumps += 1
+}
+
+// Plays one of the two tunes for a single lap.
+pub fn play_once(role: pond.Role) {
+  jump_to(if role == :tadpole { 0 } else { pond.growth.last_stage() })
+  play()
+  @is_single_lap = true
 }
 
 // Sounds a note that's being written, unless that would clash with the music.
@@ -57,6 +67,17 @@ pub fn audition(pitch: Pitch, role: pond.Role) {
   Speaker.wake()
   Speaker.hush()
   Speaker.sing(Tone { pitch, seconds: 0.25, maturity: role.maturity }, now())
+}
+
+// New tunes are heard from the top. But a lingering lap keeps its beat, to be written along to.
+task start_new_tunes {
+  restart on pond.growth.tadpole, pond.growth.frog
+
+  if not @is_playing {
+    @step = 0
+  } else if not @is_lingering and not @is_single_lap {
+    jump_to(pond.stage)
+  }
 }
 
 task perform {
@@ -88,10 +109,10 @@ fn sound_step(time: F64) {
 
 fn finish_lap() {
   @step = 0
-  if @is_lingering { return }
-  if pond.is_at_last_stage {
+  if @is_lingering and not @is_single_lap { return }
+  if pond.is_at_last_stage or @is_single_lap {
     @is_playing = false
-    @has_played_out = true
+    @has_played_out = pond.is_at_last_stage
   } else {
     pond.go_to(pond.stage + 1)
   }

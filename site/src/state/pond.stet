@@ -43,6 +43,8 @@ pub fn set_tune(role: Role, written: Tune) {
   if role == :tadpole { regrow(written, @growth.frog) } else { regrow(@growth.tadpole, written) }
 }
 
+pub fn swap_tunes() { regrow(@growth.frog, @growth.tadpole) }
+
 // The stages in between are all new, so the pool starts over, unless it's showing the frog.
 fn regrow(tadpole: Tune, frog: Tune) {
   if tadpole == @growth.tadpole and frog == @growth.frog { return }

@@ -6,3 +6,4 @@ header { display: flex; flex-wrap: wrap; align-items: center; gap: 0.4rem; margi
 h2 { margin: 0 auto 0 0; color: var(--tint) }
 .mascot { width: 2.3rem; rotate: 30deg }
 .scroller { overflow-x: auto; padding: 3px }
+.tools { display: flex; align-items: center; gap: 0.3rem }

@@ -1,7 +1,13 @@
 // The cards in which the two tunes are written.
+import icons { Icon }
+import widgets/menus
+import ../rules/songbook { Song }
+import ../rules/tune { Tune }
+import ../state/player
 import ../state/pond { Role }
 import ./creature { Creature }
 import ./grid { Grid }
+import ./thumbnail { Thumbnail }
 
 pub view Editors() {
   <div class="editors">
@@ -21,7 +27,40 @@ view Editor(role: Role) {
         <Creature maturity={role.maturity}/>
       </svg>
       <h2>"{role.title} tune"</h2>
+      <div class="tools">
+        <SongMenu role={role}/>
+        <button
+          class="small icon"
+          aria-label="Hear the {role.name} tune"
+          data-tip="Hear it once"
+          on.click={player.play_once(role)}
+        >
+          <Icon name={icons.volume_2}/>
+        </button>
+        <button
+          class="small icon"
+          aria-label="Clear the {role.name} tune"
+          data-tip="Clear"
+          on.click={pond.set_tune(role, Tune())}
+        >
+          <Icon name={icons.eraser}/>
+        </button>
+      </div>
     </header>
     <div class="scroller"><Grid role={role}/></div>
   </section>
+}
+
+view SongMenu(role: Role) {
+  live current = Song.all.first_where(song => song.tune() == pond.tune_of(role))
+
+  <menus.Select class="small" aria-label="Song for the {role.name}">
+    view label() { {@current?.title else "Your own tune"} }
+    for song in Song.all {
+      <menus.Option selected={@current == song} on.click={pond.set_tune(role, song.tune())}>
+        <Thumbnail tune={song.tune()}/>
+        {song.title}
+      </menus.Option>
+    }
+  </menus.Select>
 }

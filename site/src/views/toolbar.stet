@@ -17,12 +17,15 @@ action copy_link() {
 }
 
 pub view Toolbar() {
-  <div class="row">
+  <div class="row" style.gap="0.1rem">
     <button class="ghost" disabled={not pond.can_undo} on.click={pond.undo_last()}>
       <Icon name={icons.undo_2}/>"Undo"
     </button>
     <button class="ghost" disabled={not pond.can_redo} on.click={pond.redo_last()}>
       <Icon name={icons.redo_2}/>"Redo"
+    </button>
+    <button class="ghost" data-tip="Exchange the two tunes" on.click={pond.swap_tunes()}>
+      <Icon name={icons.arrow_up_down}/>"Swap"
     </button>
     <button on.click={copy_link()}><Icon name={icons.link}/>"Copy link"</button>
   </div>
