@@ -6,6 +6,7 @@ import ./views/change_list { ChangeList }
 import ./views/controls { Caption, Controls }
 import ./views/editor { Editors }
 import ./views/pool { Pool }
+import ./views/shelf { Shelf }
 import ./views/toolbar { Toolbar }
 
 with Speaker = WebAudio {}
@@ -28,6 +29,7 @@ view Page() {
         <div class="basin"><Pool/></div>
         <Caption/>
         <Controls/>
+        <Shelf/>
       </section>
       <Editors/>
       <ChangeList/>

@@ -59,6 +59,15 @@ pub fn Growth.smoothed(self) -> Growth {
   if found.roughness() < @roughness() { found } else { self }
 }
 
+// Makes a stage the new tadpole. Its notes are matched with the frog's afresh, and the changes that
+// are still called for keep their order, as far as that's safe.
+pub fn Growth.from_stage(self, stage: Int) -> Growth {
+  require 0 <= stage <= @last_stage()
+  claim result.tadpole == @stages[stage] and result.frog == @frog
+
+  Growth(@stages[stage], @frog).following(@changes[stage..])
+}
+
 pub fn Growth.roughness(self) -> Int {
   lap_steps = @lap_steps()
   @stages.sum(stage => smoothing.roughness(stage, lap_steps))

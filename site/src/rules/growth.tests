@@ -87,3 +87,11 @@ test "the longest growth has 64 changes" {
   expect growth.changes.size == 64
   expect_rules(growth, growth.tadpole, growth.frog)
 }
+
+test "a stage that's kept is no farther from the frog than it was" (seed: u32, other_seed: u32) {
+  growth = Growth(random_tune(seed), random_tune(other_seed))
+  stage = growth.last_stage() / 2
+  kept = growth.from_stage(stage)
+  expect_rules(kept, growth.stages[stage], growth.frog)
+  expect kept.changes.size <= growth.changes.size - stage
+}

@@ -53,6 +53,8 @@ fn regrow(tadpole: Tune, frog: Tune) {
   commit(Pond { growth: regrown, stage: if shows_frog { regrown.last_stage() } else { 0 } })
 }
 
+pub fn start_from_here() { commit(Pond { growth: @growth.from_stage(@stage) }) }
+
 fn reorder(reordered: Growth) { commit(Pond { growth: reordered, stage: @stage }) }
 
 pub fn order_smoothly() { reorder(@growth.smoothed()) }

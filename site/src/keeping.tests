@@ -1,0 +1,50 @@
+// Page tests of keeping a halfway creature.
+import test_tabs { BrowserTab, css }
+import ./visits { caption, open_pond, open_small_pond, pool_notes, tunes }
+
+with test_tabs
+
+const first_kept = "Kept creature 1: Two-legged tadpole"
+
+fn keep_stage_one(tab: BrowserTab) {
+  tab.type("Stage", "1")
+  tab.click("Keep as the new tadpole")
+}
+
+test "a kept stage becomes the tadpole, and the rest of the changes keep their order" {
+  tab = open_pond("C4:2 D4:2 E4:2", "D4:2 E4:2 F4:2", order: each("1 0 2", "1 2 0"))
+  listed = tab.texts(css("li .what"))
+  keep_stage_one(tab)
+  expect tunes(tab) == "C4:2 E4:2 E4:2 > D4:2 E4:2 F4:2"
+  expect caption(tab) == "Tadpole stage 0 of 2" and tab.texts(css("li .what")) == listed[1..]
+  expect tab.is_disabled("Keep as the new tadpole")
+}
+
+test "Undo goes back to the stage that was kept, and keeping it again makes no twin" {
+  tab = open_small_pond()
+  keep_stage_one(tab)
+  tab.click("Undo")
+  expect caption(tab) == "Two-legged tadpole stage 1 of 3" and pool_notes(tab) == "C4 D4"
+  tab.click("Keep as the new tadpole")
+  expect tab.count(css(".kept")) == 1
+}
+
+test "a kept creature can be used as either tune on a later visit" {
+  tab = open_small_pond()
+  keep_stage_one(tab)
+  tab.visit("/?tadpole=A4:1&frog=B4:1")
+  (role, expected) = each(("tadpole", "C4:2 D4:2 > B4:1"), ("frog", "A4:1 > C4:2 D4:2"))
+  tab.click(first_kept)
+  tab.click("Use as the {role}")
+  expect tunes(tab) == expected
+}
+
+test "a creature that's let go by mistake can be caught again" {
+  tab = open_small_pond()
+  keep_stage_one(tab)
+  tab.click(first_kept)
+  tab.click("Let it go")
+  expect not tab.is_visible(first_kept)
+  tab.click("Catch it")
+  expect tab.is_visible(first_kept)
+}

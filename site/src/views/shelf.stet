@@ -1,0 +1,49 @@
+// The button that keeps a creature, and those that have been kept.
+import icons { Icon }
+import widgets/menus
+import widgets/toasts
+import ../rules/notation
+import ../rules/words
+import ../state/jar { Kept }
+import ../state/pond { Role }
+import ./creature { Creature }
+import ./thumbnail { Thumbnail }
+
+fn keep() {
+  jar.keep(pond.tune, pond.maturity)
+  pond.start_from_here()
+}
+
+action let_go(creature: Kept) {
+  overlap if running
+
+  jar.let_go(creature)
+  if await toasts.show_with_button("It swam away.", "Catch it") { jar.put_in(creature) }
+}
+
+pub view Shelf() {
+  <div class="shelf" role="group" aria-label="Kept creatures" tabindex="-1">
+    <button class="keep" disabled={pond.stage == 0} on.click={keep()}>
+      <Icon name={icons.sprout}/>"Keep as the new tadpole"
+    </button>
+    for at, creature in jar.creatures { <KeptCreature creature={creature} number={at + 1}/> }
+  </div>
+}
+
+view KeptCreature(creature: Kept, number: Int) {
+  tune = notation.parse(creature.score) else return
+  name = "Kept creature {number}: {words.creature(creature.maturity)}"
+
+  <menus.Menu class="kept" aria-label={name} data-tip={name}>
+    view label() {
+      <svg class="likeness" viewBox="-68 -68 136 136" aria-hidden="true">
+        <Creature maturity={creature.maturity}/>
+      </svg>
+      <Thumbnail tune={tune}/>
+    }
+    for role in Role.all {
+      <menus.MenuItem on.click={pond.set_tune(role, tune)}>"Use as the {role.name}"</menus.MenuItem>
+    }
+    <menus.MenuItem on.click={let_go(creature)}>"Let it go"</menus.MenuItem>
+  </menus.Menu>
+}
