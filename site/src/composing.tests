@@ -92,3 +92,11 @@ test "a tune can be taken from the songbook, swapped or cleared" {
   tab.click("Clear the tadpole tune")
   expect tunes(tab) == " > D4:1"
 }
+
+test "a tune can be typed, and each new note is heard" {
+  tab = open_pond("", "")
+  tab.focus(grid_named("Frog tune"))
+  for key in ["e", "d", "backspace", "ctrl+c", "right", "g"] { tab.press(key) }
+
+  expect tunes(tab) == " > E4:2 -:1 G4:2" and heard() == "E4 D4 G4"
+}

@@ -1,6 +1,7 @@
-// The grid on which a tune is written with the pointer.
+// The grid on which a tune is written with the pointer or the keys.
 import ../rules/note { Note }
-import ../rules/writing { Gesture, Grip, note_in }
+import ../rules/typing { Draft }
+import ../rules/writing { Cell, Gesture, Grip, note_in }
 import ../state/player
 import ../state/pond { Role }
 import ./sheet { Handle, NoteBox, Paper, Spot, WrittenNote }
@@ -8,8 +9,11 @@ import ./sheet { Handle, NoteBox, Paper, Spot, WrittenNote }
 // The pointer's id keeps a second finger from taking over the first one's gesture.
 data Press { pointer: Int, gesture: Gesture }
 
+const middle_c = 3
+
 pub view Grid(role: Role) {
   var press: Press? = none
+  var cursor = Cell { step: 0, pitch: middle_c }
 
   live tune = pond.tune_of(role)
   live shown = @press?.gesture.preview(@tune) else @tune
@@ -39,7 +43,21 @@ pub view Grid(role: Role) {
     if pointer != event.id { return }
     if event.touch { player.audition(gesture.note().pitch, role) }
     pond.set_tune(role, gesture.finish(@tune))
+    @cursor = Cell { step: gesture.note().start, pitch: gesture.note().pitch }
     @press = none
+  }
+
+  fn type_key(event: KeyEvent) {
+    if event.ctrl or event.meta or event.alt or @press is not none { return }
+    var draft = Draft { tune: @tune, cursor: @cursor }
+    if not draft.press(event.key, event.shift) { return }
+    event.prevent_default()
+    if draft.tune.notes().any(note => not @tune.has(note)) {
+      player.audition(draft.cursor.pitch, role)
+    }
+
+    @cursor = draft.cursor
+    pond.set_tune(role, draft.tune)
   }
 
   <svg
@@ -53,6 +71,7 @@ pub view Grid(role: Role) {
     on.pointerup={finish(event)}
     on.pointercancel={@press = none}
     on.blur={@press = none}
+    on.keydown={type_key(event)}
     on.keydown.escape={@press = none}
     // A finger that's on a note drags it, and one that's anywhere else scrolls.
     on.touchmove={
@@ -64,6 +83,7 @@ pub view Grid(role: Role) {
     for note in @shown.notes() key note {
       <WrittenNote class="written" class.from-both={@other_tune.has(note)} note={note}/>
     }
+    <NoteBox class="cursor" note={Note { start: @cursor.step, length: 1, pitch: @cursor.pitch }}/>
     // These stay put during a drag, since a touch is lost if the element that it began on goes.
     for note in @tune.notes() key note { <Handle note={note}/> }
   </svg>

@@ -1,0 +1,73 @@
+// What the keys do to a tune and to the cursor on its grid.
+import ./notation { pitch_letter }
+import ./note { Note, Pitch, pitch_count, step_count, steps_per_beat }
+import ./tune { Tune }
+import ./writing { Cell, replaced, written_over }
+
+pub data Draft { tune: Tune, cursor: Cell }
+
+// Returns false if the key means nothing on a grid.
+pub fn Draft.press(edit self, key: Str, shift: Bool) -> Bool {
+  if arrow(key) is some((across, up)) {
+    if shift { @reshape(across, up) } else { @move_cursor(across, up) }
+  } else if key == "Enter" {
+    @toggle()
+  } else if key == "Backspace" or key == "Delete" {
+    @erase(if key == "Backspace" { 1 } else { 0 })
+  } else if nearest_pitch(key.upper_ascii(), @cursor.pitch) is some(pitch) {
+    @write_beat(pitch)
+  } else {
+    return false
+  }
+
+  true
+}
+
+table arrow(key: Str) -> (Int, Int)? {
+  "ArrowLeft"  => (-1, 0)
+  "ArrowRight" => (1, 0)
+  "ArrowUp"    => (0, 1)
+  "ArrowDown"  => (0, -1)
+  else         => none
+}
+
+fn nearest_pitch(letter: Str, near: Pitch) -> Pitch? {
+  named = List
+    .filled_by(pitch_count, pitch => Pitch(pitch))
+    .filter(pitch => pitch_letter(pitch) == letter)
+  named.min_by(pitch => (pitch - near).abs())
+}
+
+fn Draft.move_cursor(edit self, across: Int, up: Int) {
+  @cursor.step = (@cursor.step + across).clamp(0, step_count - 1)
+  @cursor.pitch = (@cursor.pitch + up).clamp(0, pitch_count - 1)
+}
+
+// Stretches or raises the note in the cursor's column, and keeps the cursor on it.
+fn Draft.reshape(edit self, longer: Int, higher: Int) {
+  note = @tune.note_at(@cursor.step) else return
+  reshaped = Note.on_grid(note.start, note.length + longer, note.pitch + higher) else return
+  @tune = replaced(@tune, note, reshaped)
+  @cursor = Cell { step: reshaped.start, pitch: reshaped.pitch }
+}
+
+fn Draft.toggle(edit self) {
+  if writing.note_in(@tune, @cursor) is some(note) {
+    @tune.remove(note)
+  } else {
+    @tune = written_over(@tune, Note { start: @cursor.step, length: 1, pitch: @cursor.pitch })
+  }
+}
+
+fn Draft.erase(edit self, steps_back: Int) {
+  @move_cursor(-steps_back, 0)
+  note = @tune.note_at(@cursor.step) else return
+  @tune.remove(note)
+  @cursor.step = note.start
+}
+
+fn Draft.write_beat(edit self, pitch: Pitch) {
+  length = min(steps_per_beat, step_count - @cursor.step)
+  @tune = written_over(@tune, Note { start: @cursor.step, length, pitch })
+  @move_cursor(length, pitch - @cursor.pitch)
+}

@@ -1,0 +1,30 @@
+import ./samples { tune_of }
+
+// Starts at middle C on the first step. A + before a key holds Shift.
+fn typed(tune: Str, keys: Str) -> Text {
+  var draft = Draft { tune: tune_of(tune), cursor: Cell { step: 0, pitch: 3 } }
+  for key in keys.words() {
+    _ = draft.press(key.strip_prefix("+") else key, key.starts_with("+"))
+  }
+
+  notation.write(draft.tune)
+}
+
+test "a letter writes a beat at the nearest pitch of that name" {
+  expect typed("", "g c E g c x") == "G3:2 C4:2 E4:2 G4:2 C5:2"
+}
+
+test "Enter writes or erases at the cursor, which stays on the grid" {
+  expect typed("C4:4", "ArrowLeft Enter") == ""
+  expect typed("", "ArrowRight ArrowUp ".repeat(40) + each("Enter", "e")) == "-:31 E5:1"
+}
+
+test "Shift and an arrow reshape a note, but never to nothing" {
+  expect typed("G4:2 A4:2", "+ArrowRight +ArrowDown") == "F4:3 A4:1"
+  expect typed("E5:2", "+ArrowLeft +ArrowLeft +ArrowUp") == "E5:1"
+}
+
+test "Backspace takes back a note, and Delete erases the one at the cursor" {
+  expect typed("", "c d Backspace e") == "C4:2 E4:2"
+  expect typed("G4:2 A4:2", "ArrowRight ArrowRight Delete") == "G4:2"
+}
