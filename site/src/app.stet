@@ -5,6 +5,7 @@ import ./sound/web_audio { WebAudio }
 import ./views/change_list { ChangeList }
 import ./views/controls { Caption, Controls }
 import ./views/editor { Editors }
+import ./views/keys
 import ./views/pool { Pool }
 import ./views/shelf { Shelf }
 import ./views/toolbar { Toolbar }
@@ -12,7 +13,7 @@ import ./views/toolbar { Toolbar }
 with Speaker = WebAudio {}
 
 view Page() {
-  <div class="page dark">
+  <div class="page dark" on.keydown={keys.press(event)}>
     <header class="masthead">
       <hgroup>
         <h1>
@@ -34,6 +35,7 @@ view Page() {
       <Editors/>
       <ChangeList/>
     </main>
+    <keys.Help/>
     <toasts.ToastList/>
     <tooltips.Tooltips/>
   </div>

@@ -71,3 +71,36 @@ test "a broken link says so, and leaves the usual tunes" {
   expect tab.is_visible("The tunes in that link couldn't be read.")
   expect caption(tab) == "Tadpole stage 0 of 12"
 }
+
+test "the shortcuts do what the help says" {
+  tab = open_small_pond()
+  for key in [".", ".", ",", "l", "p"] { tab.press(key) }
+
+  expect pool_notes(tab) == "C4 D4"
+    and outlook(tab).starts_with("Lingering")
+    and tab.is_visible("Pause")
+  tab.click("Clear the tadpole tune")
+  tab.press("ctrl+z")
+  expect pool_notes(tab) == "C4 D4"
+  tab.press("ctrl+shift+z")
+  expect pool_notes(tab) == "no notes"
+  tab.press("?")
+  expect tab.is_visible("Play or pause")
+}
+
+test "typing a song's name in its menu isn't taken for a shortcut" {
+  tab = open_small_pond()
+  tab.click("Song for the frog")
+  tab.press("p")
+  expect tab.is_focused("Puddle Hop") and tab.is_visible("Play")
+}
+
+test "Space plays and pauses, except on a button" {
+  tab = open_small_pond()
+  tab.press("space")
+  expect tab.is_visible("Pause")
+  tab.press_in("Linger", "space")
+  expect tab.is_visible("Pause") and outlook(tab).starts_with("Lingering")
+  tab.press_in(css(".from-frog .grid"), "space")
+  expect tab.is_visible("Play")
+}

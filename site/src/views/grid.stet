@@ -72,6 +72,7 @@ pub view Grid(role: Role) {
     on.pointercancel={@press = none}
     on.blur={@press = none}
     on.keydown={type_key(event)}
+    on.keydown.space.prevent={if not event.repeat { player.play_or_pause() }}
     on.keydown.escape={@press = none}
     // A finger that's on a note drags it, and one that's anywhere else scrolls.
     on.touchmove={

@@ -4,6 +4,7 @@ import icons { Icon }
 import widgets/toasts
 import ../rules/recipe { Recipe }
 import ../state/pond
+import ./keys
 
 action copy_link() {
   skip if running
@@ -26,6 +27,9 @@ pub view Toolbar() {
     </button>
     <button class="ghost" data-tip="Exchange the two tunes" on.click={pond.swap_tunes()}>
       <Icon name={icons.arrow_up_down}/>"Swap"
+    </button>
+    <button class="ghost wide-only" on.click={keys.show_help()}>
+      <Icon name={icons.keyboard}/>"Keys"
     </button>
     <button on.click={copy_link()}><Icon name={icons.link}/>"Copy link"</button>
   </div>
