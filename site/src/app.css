@@ -8,7 +8,7 @@ h1 i { font-weight: 400 }
 main { display: grid; gap: 1.1rem; grid-template: "pool" "editors" "changes" / minmax(0, 1fr) }
 
 .poolside { grid-area: pool; display: flex; flex-direction: column; gap: 0.5rem }
-.basin { width: min(100%, max(20rem, 100dvh - 19rem)); margin-inline: auto }
+.basin { width: min(100%, max(20rem, 100dvh - 19.3rem)); margin-inline: auto }
 
 @media (min-width: 50rem) {
   main { grid-template: "pool changes" "editors editors" / minmax(0, 1fr) 21rem }

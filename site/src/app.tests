@@ -104,3 +104,19 @@ test "Space plays and pauses, except on a button" {
   tab.press_in(css(".from-frog .grid"), "space")
   expect tab.is_visible("Play")
 }
+
+test "the page fits a phone, a tablet and a laptop" {
+  tab = open_tab("/")
+  tab.resize(each(320, 820, 1280), 720)
+  expect not tab.overflows_horizontally(css("html"))
+  play = tab.bounding_box("Play")
+  tab.type("Stage", "5")
+  expect tab.bounding_box("Play") == play and play.y + play.height < 720.0
+}
+
+test "nothing that's clicked or typed at random breaks the page" {
+  set_time_limit(120s)
+  tab = open_tab("/")
+  tab.set_frame_rate(4)
+  tab.run_random_steps(120)
+}

@@ -7,3 +7,9 @@ h2 { margin: 0 auto 0 0; color: var(--tint) }
 .mascot { width: 2.3rem; rotate: 30deg }
 .scroller { overflow-x: auto; padding: 3px }
 .tools { display: flex; align-items: center; gap: 0.3rem }
+.swipe { display: none }
+
+@media (max-width: 34rem) {
+  .tools { display: grid; grid-template-columns: 1fr auto auto; width: 100% }
+  .swipe { display: inline }
+}

@@ -13,7 +13,8 @@ pub view Editors() {
   <div class="editors">
     for role in Role.all { <Editor role={role}/> }
     <p class="hint">
-      "Click or drag to draw a note. Drag one to move it, pull its end to stretch it, or click it to erase it. "
+      <span class="swipe">"Swipe a grid sideways for its other bars. "</span>
+      "Click to add a note. Drag it to move it, pull its end to stretch it, or click to erase it. "
       <b>"Cream notes"</b>
       " are in both tunes, and never move."
     </p>

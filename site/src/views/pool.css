@@ -19,7 +19,6 @@
 .leaving { stroke-width: 7 }
 .arriving { stroke-dasharray: 4 5; fill: #ff9ec422 }
 
-.playing { --swimming: running }
 .playhead { stroke: #ffffff70; stroke-width: 1.5 }
 
 .portrait { scale: 1.1; transition: scale 0.25s }
