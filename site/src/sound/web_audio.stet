@@ -7,7 +7,7 @@ data Studio { context: AudioContext, input: GainNode }
 
 var studio: Studio? = none
 
-// The notes are sung through this, so that those still to finish can be silenced together.
+// The latest note is sung through this, so that it can be cut short.
 var gate: GainNode? = none
 
 // How far the audio clock is ahead of the page's.
@@ -26,10 +26,14 @@ pub WebAudio is Speaker {
 
   fn sing(self, tone: Tone, time: F64) {
     Studio { context, input } = web_audio.studio else return
-    output = web_audio.gate else GainNode(context)
+    start = audio_time(context, time)
+
+    // The last note may still be sounding, if the tune or the tempo has changed since it began.
+    close_gate(start)
+    output = GainNode(context)
     output.connect(input)
     web_audio.gate = output
-    voice.sing(context, tone, audio_time(context, time), output)
+    voice.sing(context, tone, start, output)
   }
 
   fn pulse(self, is_strong: Bool, time: F64) {
@@ -38,9 +42,14 @@ pub WebAudio is Speaker {
   }
 
   fn hush(self) {
-    closing = web_audio.gate.take() else return
-    closing.gain.set_target_at_time(0, closing.context.current_time, 0.015)
+    context = web_audio.studio?.context else return
+    close_gate(context.current_time)
   }
+}
+
+fn close_gate(time: F64) {
+  closing = @gate.take() else return
+  closing.gain.set_target_at_time(0, time, 0.015)
 }
 
 action resume() {
