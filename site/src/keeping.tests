@@ -4,7 +4,7 @@ import ./visits { caption, open_pond, open_small_pond, pool_notes, tunes }
 
 with test_tabs
 
-const first_kept = "Kept creature 1: Two-legged tadpole"
+const first_kept = "Two-legged tadpole that sings C4 D4"
 
 fn keep_stage_one(tab: BrowserTab) {
   tab.type("Stage", "1")

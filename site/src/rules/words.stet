@@ -2,6 +2,7 @@
 import ./change { Change }
 import ./notation { pitch_name }
 import ./note { Note, steps_per_bar, steps_per_beat }
+import ./tune { Tune }
 
 pub fn beats(steps: Int) -> Text {
   whole = steps / steps_per_beat
@@ -12,6 +13,11 @@ pub fn beats(steps: Int) -> Text {
 pub fn place(step: Int) -> Text {
   half = if step % steps_per_beat == 0 { "" } else { "½" }
   "bar {step / steps_per_bar + 1}, beat {step % steps_per_bar / steps_per_beat + 1}{half}"
+}
+
+pub fn pitches(tune: Tune) -> Text {
+  names = tune.notes().map(note => pitch_name(note.pitch))
+  if names.is_empty() { "no notes" } else { names.join(" ") }
 }
 
 pub fn describe(change: Change) -> Text {

@@ -1,7 +1,8 @@
 // The pool, with the current stage's notes laid around it.
 import ../rules/change { Change }
-import ../rules/notation { pitch_letter, pitch_name }
+import ../rules/notation { pitch_letter }
 import ../rules/note { Note, steps_per_bar, steps_per_beat }
+import ../rules/words
 import ../state/player
 import ../state/pond
 import ./creature { Creature }
@@ -11,21 +12,18 @@ import ./scenery { Water }
 live layout = Ring(pond.growth)
 
 pub view Pool() {
-  live notes = pond.tune.notes()
-  live names = @notes.map(note => pitch_name(note.pitch)).join(" ")
-
   <svg
     class="pool"
     class.playing={player.is_playing}
     viewBox="-300 -300 600 600"
     role="img"
-    aria-label="The pool, with {if @notes.is_empty() { "no notes" } else { @names }}"
+    aria-label="The pool, with {words.pitches(pond.tune)}"
   >
     <Water/>
     <BeatLines/>
     <Swimmer/>
     if pond.next_change is some(change) { <ComingChange change={change} key={change}/> }
-    for note in @notes key note { <FloatingNote note={note}/> }
+    for note in pond.tune.notes() key note { <FloatingNote note={note}/> }
     <g class="portrait" class.singing={player.sounding?.start == player.step}>
       <circle class="splash" r="60" key={pond.stage}/>
       <Creature maturity={pond.maturity}/>

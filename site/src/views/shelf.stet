@@ -26,13 +26,13 @@ pub view Shelf() {
     <button class="keep" disabled={pond.stage == 0} on.click={keep()}>
       <Icon name={icons.sprout}/>"Keep as the new tadpole"
     </button>
-    for at, creature in jar.creatures { <KeptCreature creature={creature} number={at + 1}/> }
+    for creature in jar.creatures { <KeptCreature creature={creature}/> }
   </div>
 }
 
-view KeptCreature(creature: Kept, number: Int) {
+view KeptCreature(creature: Kept) {
   tune = notation.parse(creature.score) else return
-  name = "Kept creature {number}: {words.creature(creature.maturity)}"
+  name = "{words.creature(creature.maturity)} that sings {words.pitches(tune)}"
 
   <menus.Menu class="kept" aria-label={name} data-tip={name}>
     view label() {
