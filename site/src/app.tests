@@ -120,3 +120,19 @@ test "nothing that's clicked or typed at random breaks the page" {
   tab.set_frame_rate(4)
   tab.run_random_steps(120)
 }
+
+test "a note that takes half the lap goes from the top of the pool to the bottom" {
+  tab = open_pond("C4:4", "C4:4 E4:4")
+  expect tab.attribute(css(".pool .note path"), "d")
+    == "M 11.1 -161.1 A 161.5 161.5 0 0 1 11.1 161.1 A 9.5 9.5 0 0 1 9.8 142.2 "
+      + "A 142.5 142.5 0 0 0 9.8 -142.2 A 9.5 9.5 0 0 1 11.1 -161.1 Z"
+}
+
+test "the pool marks the note that's about to move, and where it will land" {
+  tab = open_small_pond()
+  tab.click("Next stage")
+  expect tab.attribute(css(".leaving"), "d") == tab.attribute(css(".pool .from-tadpole path"), "d")
+  landing = tab.attribute(css(".arriving"), "d")
+  tab.click("Next stage")
+  expect tab.attribute(css(".pool .newest path"), "d") == landing
+}

@@ -100,3 +100,14 @@ test "a tune can be typed, and each new note is heard" {
 
   expect tunes(tab) == " > E4:2 -:1 G4:2" and heard() == "E4 D4 G4"
 }
+
+test "a finger that scrolls a grid writes nothing" {
+  tab = open_pond("", "")
+  tab.resize(390, 1200)
+  grid = grid_named("Tadpole tune")
+  tab.finger_down(grid, 200.0, 50.0)
+  tab.finger_move(grid, 150.0, 50.0)
+  tab.finger_move(grid, 100.0, 50.0)
+  tab.finger_up()
+  expect tab.count(css(".written")) == 0 and pool_notes(tab) == "no notes"
+}

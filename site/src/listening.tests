@@ -1,7 +1,9 @@
 // Page tests of what's heard.
 import test_tabs { css, wait }
 import ./sound/speaker { Speaker }
-import ./visits { SilentSpeaker, caption, heard, open_small_pond, outlook, play_slowly, tones }
+import ./visits {
+  SilentSpeaker, caption, heard, open_pond, open_small_pond, outlook, play_slowly, tones,
+}
 
 with test_tabs, Speaker = SilentSpeaker {}
 
@@ -101,4 +103,24 @@ test "new tunes start from the top, whether or not the music is paused" {
 
   wait(1900ms)
   expect heard() == "C4 D4 E5 " + "C4 D4 " + "C4 E4 G3"
+}
+
+test "a lingering lap keeps its beat while a tune is changed" {
+  tab = open_small_pond()
+  tab.click("Linger")
+  play_slowly(tab)
+  wait(800ms)
+  tab.click("Swap")
+  wait(1s)
+  expect heard() == "C4 D4 G3"
+}
+
+test "a lap that shrinks to behind the swimmer starts again" {
+  tab = open_pond("C4:2", "-:30 D4:2")
+  tab.click("Linger")
+  play_slowly(tab)
+  wait(3s)
+  tab.click("Clear the frog tune")
+  wait(1s)
+  expect heard() == "C4 C4"
 }

@@ -27,6 +27,7 @@ test "the list names every change, and each row leads to its stage" {
   expect tab.texts(css("li .what small")) == ["bar 1, beat 3", "bar 1, beat 2", "bar 1, beat 4"]
   tab.click(css("li:nth-child(2) .stage"))
   expect pool_notes(tab) == "C4 E4" and tab.texts(css("[aria-current=step] .count")) == ["2"]
+  expect tab.texts(css(".reached .count")) == ["0", "1", "2"]
   expect ["all", "gone", "come"].map(
     part => tab.attribute(css("[aria-current=step] .{part}"), "d") else ""
   ) == ["M 0 9 h 1.75 M 2 7 h 0.75", "M 2 8 h 1.75", "M 2 7 h 0.75"]
