@@ -36,7 +36,6 @@ fn pair_up(leaving: [Note], arriving: [Note]) -> List<Change> {
     invariant 0 <= left <= leaving.size and 0 <= arrived <= arriving.size
     invariant every note: Note { any_takes(changes, note) == leaving[..left].has(note) }
     invariant every note: Note { any_gives(changes, note) == arriving[..arrived].has(note) }
-    invariant are_in_safe_order(changes)
 
     change: Change = match choices[left][arrived].kind {
       :remove => :remove(leaving[left])

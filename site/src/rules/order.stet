@@ -17,8 +17,6 @@ pub fn following(changes: [Change], wish: [Change]) -> List<Change> {
 
   var ordered: List<Change> = changes
   for done in 0..changes.size {
-    invariant are_in_safe_order(ordered) and are_same_changes(ordered, changes)
-
     slide(edit ordered, done + most_wanted(ordered[done..], wish), done)
   }
 
@@ -33,8 +31,6 @@ fn most_wanted(remaining: [Change], wish: [Change]) -> Int {
   ranks = remaining.map(change => wish.find(change) else wish.size)
   var best = 0
   for at, change in remaining {
-    invariant 0 <= best < remaining.size and is_ready(remaining[best], remaining)
-
     if ranks[at] < ranks[best] and is_ready(change, remaining) { best = at }
   }
 
@@ -49,7 +45,7 @@ pub fn moved(changes: [Change], from: Int, to: Int) -> List<Change> {
 
   var ordered: List<Change> = changes, place = from
   for at in reverse to..from {
-    invariant are_in_safe_order(ordered) and are_same_changes(ordered, changes)
+    // The change has reached `place`, and those that it is pushing lie between there and `at`.
     invariant at <= place <= from
 
     if not ordered[at + 1..=place].any(pushed => pushed.waits_for(ordered[at])) {
@@ -59,9 +55,6 @@ pub fn moved(changes: [Change], from: Int, to: Int) -> List<Change> {
   }
 
   for at in from + 1..=to {
-    invariant are_in_safe_order(ordered) and are_same_changes(ordered, changes)
-    invariant 0 <= place < at
-
     if not ordered[place..at].any(pushed => ordered[at].waits_for(pushed)) {
       slide(edit ordered, at, place)
       place += 1

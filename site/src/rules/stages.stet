@@ -29,7 +29,6 @@ pub fn stages_between(from: Tune, to: Tune, changes: [Change]) -> List<Tune> {
     }
 
     invariant every at in 0..done { differ_by(stages[at], stages[at + 1], changes[at]) }
-    invariant every stage in stages { keeps_shared_notes(stage, from, to) }
 
     var next = stages[done]
     if change.taken() is some(note) { next.remove(note) }

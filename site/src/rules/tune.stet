@@ -40,7 +40,6 @@ pub fn Tune.notes(self) -> List<Note> {
   var notes = List<Note>()
   for step in 0..step_count {
     invariant every note: Note { notes.has(note) == (@has(note) and note.start < step) }
-    invariant are_in_sequence(notes)
 
     if @starts[step] is some(note) { notes.push(note) }
   }

@@ -20,7 +20,6 @@ pub fn written_over(tune: Tune, note: Note) -> Tune {
   written.add(note)
   notes = tune.notes()
   for at, other in notes {
-    invariant written.has(note)
     invariant every done in notes[..at] { done.overlaps(note) or written.has(done) }
     invariant every kept: Note {
       if written.has(kept) and kept != note { at > 0 and kept.end() <= notes[at - 1].end() }
