@@ -3,7 +3,7 @@
 .caption small { margin-inline-start: 0.3rem; font: 400 0.9rem var(--font-sans); color: var(--muted-foreground) }
 
 /* There's always room for two lines, so that the controls don't jump between stages. */
-.outlook { display: grid; align-items: center; min-height: 2.5em; margin-block: 0 -0.6rem; color: var(--lotus); line-height: 1.25 }
+.outlook { display: grid; align-items: center; min-height: 2.5em; margin-block: 0 -0.6rem; color: var(--lotus); line-height: 1.25; text-wrap: balance }
 
 .stepper { display: flex; align-items: center; gap: 0.25rem }
 .stepper input { flex: 1; min-width: 0 }
