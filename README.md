@@ -42,7 +42,8 @@ These are **only tested:**
 - A shift is small: at most a fifth in pitch, and two beats in start and in length.
 - Roughness is the sum of the squares of each stage's leaps and silences. With up to six changes, Smooth finds the least. With more, it may miss the very best order.
 - A change lands where it's dropped, and a link or a reload brings back the same order.
-- The page draws, describes and plays the stage that it's at, and the grids do what they say.
+- The page draws, describes and plays the stage that it's at.
+- Each button, key and gesture hands the right tune, note or stage to the proved code.
 
 The tests check which notes are sent to the speaker, and when. No test checks the sound that comes out.
 
