@@ -1,5 +1,8 @@
 // Page tests of what's heard.
-import test_tabs { css, wait }
+import test_tabs { css, open_tab, wait }
+import ./rules/growth { Growth }
+import ./rules/notation
+import ./rules/songbook { Song }
 import ./sound/speaker { Speaker }
 import ./visits {
   SilentSpeaker, caption, heard, open_pond, open_small_pond, outlook, play_slowly, tones,
@@ -30,6 +33,73 @@ test "notes are sung on time, for their length, in a voice that grows" {
   expect tones().map(tone => tone.seconds) == [0.5, 0.5, 1.0, 0.5, 0.5, 0.5, 0.25, 0.5, 0.25, 0.5]
   expect tones().map(tone => (tone.maturity * 3.0).to_fixed(0)).join("") == "0001122333"
   expect tones().map(tone => if tone.is_new { "*" } else { "." }).join("") == "......*..*"
+}
+
+// Each note that's been sung, with its start and length in seconds, as in "C4 at 2 for 0.5".
+fn performance() -> List<Text> {
+  began = Speaker.pulse.calls[0].args.time
+  Speaker.sing.calls.map(
+    call => sung(call.args.tone.pitch, call.args.time - began, call.args.tone.seconds)
+  )
+}
+
+fn sung(pitch: Int, start: F64, length: F64) -> Text {
+  "{notation.pitch_name(pitch)} at {start.round_to(3)} for {length.round_to(3)}"
+}
+
+test "every note of every stage of the opening tunes is sung, on time and for its length" {
+  tab = open_tab("/")
+  play_slowly(tab)
+  tab.set_frame_rate(1)
+  wait(8s * 13 + 2s)
+
+  stages = Growth(Song.twinkle.tune(), Song.ode_to_joy.tune()).smoothed().stages
+  var expected = List<Text>()
+  for lap, stage in stages {
+    for note in stage.notes() {
+      expected.push(sung(note.pitch, F64(32 * lap + note.start) / 4.0, F64(note.length) / 4.0))
+    }
+  }
+
+  expect performance() == expected and tab.is_visible("Grow again")
+  expect heard().starts_with("C4 C4 G4 G4 A4 A4 G4 F4 F4 E4 E4 D4 D4 C4 ")
+  expect heard().ends_with(" E4 E4 F4 G4 G4 F4 E4 D4 C4 C4 D4 E4 D4 C4 C4")
+}
+
+test "a lap of any number of bars is heard to its last step, and the next follows at once" {
+  bars = each(1..=4)
+  play_slowly(open_pond("C4:1 -:{8 * bars - 2} E5:1", "C4:1"))
+  wait(20s)
+  lap = 2.0 * F64(bars)
+  expect performance()
+    == ["C4 at 0 for 0.25", "E5 at {lap - 0.25} for 0.25", "C4 at {lap} for 0.25"]
+  expect Speaker.pulse.calls.size == 2 * 2 * bars
+}
+
+test "all four bars are heard while lingering, and when a tune is played once" {
+  tab = open_pond("C4:1 -:30 E5:1", "D4:1")
+  tab.set_frame_rate(4)
+  tab.type("Tempo", "120")
+  (buttons, expected) =
+    each((["Linger", "Play"][..], "C4 E5 C4 E5"), (["Hear the tadpole tune"][..], "C4 E5"))
+  for button in buttons { tab.click(button) }
+
+  wait(15900ms)
+  expect heard() == expected
+}
+
+test "the slowest and fastest tempos are kept, with a pulse on beats one and three" {
+  tab = open_pond("C4:2 -:4 D4:1", "C4:2")
+  (tempo, beat) = each(("60", 1.0), ("300", 0.2))
+  tab.set_frame_rate(4)
+  tab.type("Tempo", tempo)
+  tab.click("Play")
+  wait(10s)
+  expect performance()
+    == [sung(3, 0.0, beat), sung(4, 3.0 * beat, beat / 2.0), sung(3, 4.0 * beat, beat)]
+  pulses = Speaker.pulse.calls.map(call => call.args)
+  expect pulses.map(pulse => (((pulse.time - pulses[0].time) / beat).round_to(3), pulse.is_strong))
+    == [(0.0, true), (2.0, false), (4.0, true), (6.0, false)]
 }
 
 test "lingering repeats a stage until it's turned off" {
