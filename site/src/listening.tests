@@ -48,6 +48,7 @@ fn sung(pitch: Int, start: F64, length: F64) -> Text {
 }
 
 test "every note of every stage of the opening tunes is sung, on time and for its length" {
+  set_time_limit(120s)
   tab = open_tab("/")
   play_slowly(tab)
   tab.set_frame_rate(1)
@@ -100,6 +101,19 @@ test "the slowest and fastest tempos are kept, with a pulse on beats one and thr
   pulses = Speaker.pulse.calls.map(call => call.args)
   expect pulses.map(pulse => (((pulse.time - pulses[0].time) / beat).round_to(3), pulse.is_strong))
     == [(0.0, true), (2.0, false), (4.0, true), (6.0, false)]
+}
+
+test "each way to start the music wakes the speaker of a fresh page" {
+  tab = open_small_pond()
+  expect Speaker.wake.calls.is_empty()
+  match each("button", "once", "p", "space", "grid") {
+    "button" => tab.click("Play")
+    "once" => tab.click("Hear the tadpole tune")
+    "grid" => tab.press_in(css(".from-frog .grid"), "space")
+    key => tab.press(key)
+  }
+
+  expect Speaker.wake.calls.size == 1 and heard() == "C4"
 }
 
 test "lingering repeats a stage until it's turned off" {

@@ -26,10 +26,13 @@ pub data SilentSpeaker {}
 
 pub SilentSpeaker is Speaker {
   fn wake(self) {}
-  fn sing(self, _tone: Tone, _time: F64) {}
-  fn pulse(self, _is_strong: Bool, _time: F64) {}
+  fn sing(self, _tone: Tone, _time: F64) { expect_awake() }
+  fn pulse(self, _is_strong: Bool, _time: F64) { expect_awake() }
   fn hush(self) {}
 }
+
+// The real speaker drops whatever it's sent before it has been woken.
+fn expect_awake() { expect not Speaker.wake.calls.is_empty() }
 
 pub fn tones() -> List<Tone> { Speaker.sing.calls.map(call => call.args.tone) }
 
