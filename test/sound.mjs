@@ -1,0 +1,98 @@
+#!/usr/bin/env node
+// Listens to the built page, with its real synthesizer. To run just this:
+//     stet build && SITE=site/tmp/site test/sound.mjs
+import assert from "node:assert/strict"
+import { readFile } from "node:fs/promises"
+import { after, test } from "node:test"
+import { openSite } from "./support/chromium.mjs"
+import { firstSound, level, peak, sampleRate, transcribe } from "./support/ear.mjs"
+
+const recorder = await readFile(new URL("support/recorder.js", import.meta.url), "utf8")
+const site = await openSite(process.env.SITE)
+after(() => site.close())
+
+const link = (tadpole, frog) => `?${new URLSearchParams({ tadpole, frog })}`
+
+// The steps run in the tab, and use recorder.js. Its clock skips from one timer to the next.
+async function record(query, seconds, steps) {
+  const tab = await site.visit(query, recorder)
+  await tab.send("Emulation.setVirtualTimePolicy", { policy: "advance" })
+  const bytes = Buffer.from(await tab.run(`record(${seconds}, ${sampleRate}, ${steps})`), "base64")
+  await tab.close()
+
+  const samples = new Float32Array(new Uint8Array(bytes).buffer)
+  assert.ok(0 <= firstSound(samples) && firstSound(samples) < 0.1, "the sound starts at once")
+  assert.ok(peak(samples) < 1, "the sound doesn't clip")
+  return samples
+}
+
+// At this tempo a bar takes two seconds.
+function playSlowly() {
+  slide("Tempo", 120)
+  click("Play")
+}
+
+test("Play makes a sound on a fresh page, through a live AudioContext", async () => {
+  const tab = await site.visit("", recorder)
+  assert.ok(await tab.run(`makesSoundWithin(30, () => click("Play"))`))
+  await tab.close()
+})
+
+test("the opening tunes go from Twinkle, Twinkle to the Ode to Joy, and then stop", async () => {
+  const samples = await record("", 72, () => click("Play"))
+  assert.equal(
+    transcribe(samples, 180, 0, 32),
+    "C4:2 C4:2 G4:2 G4:2 A4:2 A4:2 G4:4 F4:2 F4:2 E4:2 E4:2 D4:2 D4:2 C4:4",
+  )
+  assert.equal(
+    transcribe(samples, 180, 12 * 32, 32),
+    "E4:2 E4:2 F4:2 G4:2 G4:2 F4:2 E4:2 D4:2 C4:2 C4:2 D4:2 E4:2 D4:3 C4:1 C4:4",
+  )
+  assert.ok(peak(samples, 71) < 0.001)
+})
+
+test("the tadpole and the frog both sing every pitch in tune, and keep the rests", async () => {
+  const scale = "G3:2 A3:1 B3:3 C4:1 -:2 D4:1 E4:4 F4:1 G4:2 -:1 A4:1 B4:2 C5:1 D5:1 E5:5"
+  const samples = await record(link(scale, `${scale} -:3 G3:1`), 17, playSlowly)
+  assert.equal(transcribe(samples, 120, 0, 32), `${scale} -:4`)
+  assert.equal(transcribe(samples, 120, 32, 32), `${scale} -:3 G3:1`)
+})
+
+test("only the frog's voice is reedy, and only its new note sparkles", async () => {
+  const samples = await record(link("E4:2", "E4:2 -:2 E4:2"), 5, playSlowly)
+  const began = firstSound(samples)
+  const overtone = (multiple, from, to) => level(samples, 329.63 * multiple, began + from, began + to)
+  assert.ok(overtone(2, 0.1, 0.4) < 0.001 && overtone(2, 2.1, 2.4) > 0.01)
+
+  // The voice is still sliding up to its pitch, so it adds little at the sparkle's.
+  assert.ok(overtone(4, 3, 3.015) > 3 * overtone(4, 2, 2.015))
+})
+
+test("the pulse keeps the meter through a silent tune", async () => {
+  const samples = await record(link("", ""), 3, playSlowly)
+  const [one, two, three, four] = [0, 0.5, 1, 1.5].map(time => peak(samples, time + 0.05, time + 0.5))
+  assert.ok(one > 1.5 * three && three > 0.05 && two < 0.01 && four < 0.01)
+})
+
+test("Pause cuts off a long note", async () => {
+  const samples = await record(link("E4:8", "E4:8"), 3, async () => {
+    slide("Tempo", 120)
+    click("Play")
+    await wait(0.55)
+    click("Pause")
+  })
+  assert.equal(transcribe(samples, 120, 0, 8), "E4:2 -:6")
+})
+
+test("a note that began at a slower tempo doesn't sound over the next", async () => {
+  const samples = await record(link("A4:8 C4:24", "A4:8 C4:24"), 4, async () => {
+    slide("Tempo", 60)
+    click("Play")
+    await wait(0.25)
+    slide("Tempo", 300)
+  })
+
+  // The A was sent to last four seconds, but the C now comes after 1.2.
+  assert.ok(level(samples, 440, 0.5, 1) > 0.05 && level(samples, 261.63, 2.5, 3) > 0.05)
+  assert.ok(level(samples, 440, 2.5, 3) < 0.001)
+})
