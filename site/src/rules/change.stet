@@ -37,6 +37,16 @@ pub fn are_related(a: Note, b: Note) -> Bool {
     and (a.length - b.length).abs() <= farthest_shift
 }
 
+// A shift changes something, but by no more than a fifth, which is four white keys, or two beats,
+// which are four steps. This has its own numbers, so that it holds `are_related` to them.
+pub spec fn is_small(change: Change) -> Bool {
+  :shift(from, to) = change else return true
+  from != to
+    and -4 <= to.pitch - from.pitch <= 4
+    and -4 <= to.start - from.start <= 4
+    and -4 <= to.length - from.length <= 4
+}
+
 // A change has to wait for another if its new note needs time that the other's old note still
 // holds.
 pub fn Change.waits_for(self, other: Change) -> Bool {

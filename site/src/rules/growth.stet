@@ -1,5 +1,5 @@
 // A growth is the whole way from one tune to another. Its claims are the rules of the page.
-import ./change { Change, are_in_safe_order, connect }
+import ./change { Change, are_in_safe_order, connect, is_small }
 import ./matching
 import ./note { Note, steps_per_bar }
 import ./order { are_same_changes }
@@ -19,6 +19,8 @@ pub type Growth {
   claim @stages[0] == @tadpole and @stages[@changes.size] == @frog
   // Neighboring stages differ by the one change that's listed between them.
   claim every at, change in @changes { differ_by(@stages[at], @stages[at + 1], change) }
+  // Each of those changes is small.
+  claim every change in @changes { is_small(change) }
   // A note that both tunes have never moves.
   claim every stage in @stages { keeps_shared_notes(stage, @tadpole, @frog) }
   // This is what lets the changes be put in another order.
@@ -32,6 +34,7 @@ pub fn Growth.new(tadpole: Tune, frog: Tune) -> Growth {
 
 fn by_way_of(take changes: List<Change>, tadpole: Tune, frog: Tune) -> Growth {
   proved require connect(changes, tadpole, frog) and are_in_safe_order(changes)
+  proved require every change in changes { is_small(change) }
 
   stages = stages_between(tadpole, frog, changes)
   Growth { tadpole, frog, changes, stages }

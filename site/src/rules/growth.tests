@@ -1,5 +1,4 @@
 import random
-import ./change { are_related }
 import ./notation
 import ./note { step_count }
 import ./samples { note_of, random_tune, tune_of }
@@ -51,7 +50,9 @@ fn expect_rules(growth: Growth, tadpole: Tune, frog: Tune) {
       :add(note) => { expect gone.is_empty() and new == [note] }
       :remove(note) => { expect gone == [note] and new.is_empty() }
       :shift(from, to) => {
-        expect gone == [from] and new == [to] and are_related(from, to)
+        expect gone == [from] and new == [to]
+        moves = [to.pitch - from.pitch, to.start - from.start, to.length - from.length]
+        expect moves.all(move => move.abs() <= 4)
       }
     }
   }

@@ -1,5 +1,5 @@
 // Matches the notes of two tunes, to find a short list of changes that turns one into the other.
-import ./change { Change, any_gives, any_takes, are_in_safe_order, are_related, connect }
+import ./change { Change, any_gives, any_takes, are_in_safe_order, are_related, connect, is_small }
 import ./note { Note }
 import ./tune { Tune, are_in_sequence }
 
@@ -11,6 +11,7 @@ const cost_of_a_change = 10_000
 pub fn changes_between(from: Tune, to: Tune) -> List<Change> {
   claim connect(result, from, to)
   claim are_in_safe_order(result)
+  claim every change in result { is_small(change) }
 
   pair_up(only_in(from, to), only_in(to, from))
 }
@@ -26,9 +27,11 @@ fn only_in(tune: Tune, other: Tune) -> List<Note> {
 // there's always an order in which the changes don't collide.
 fn pair_up(leaving: [Note], arriving: [Note]) -> List<Change> {
   proved require are_in_sequence(leaving) and are_in_sequence(arriving)
+  proved require every note in leaving { not arriving.has(note) }
   claim every note: Note { any_takes(result, note) == leaving.has(note) }
   claim every note: Note { any_gives(result, note) == arriving.has(note) }
   claim are_in_safe_order(result)
+  claim every change in result { is_small(change) }
 
   choices = best_choices(leaving, arriving)
   var changes = List<Change>(), left = 0, arrived = 0
@@ -60,6 +63,7 @@ fn place_rightmost(edit changes: List<Change>, change: Change) {
   }
 
   claim are_in_safe_order(changes)
+  claim every other in changes { other == change or (old changes).has(other) }
   claim every note: Note {
     any_takes(changes, note) == (any_takes(old changes, note) or change.taken() == note)
       and any_gives(changes, note) == (any_gives(old changes, note) or change.given() == note)
@@ -85,10 +89,18 @@ data Choice { kind: Kind, cost: Int }
 
 // The choice at [left][arrived] is the best one when that many notes of each list are dealt with.
 fn best_choices(leaving: [Note], arriving: [Note]) -> List<List<Choice>> {
+  claim result.size == leaving.size + 1
+  claim every row in result { row.size == arriving.size + 1 }
+  claim is_filled_from(0, 0, result, leaving, arriving)
+
   finished = Choice { kind: :shift, cost: 0 }
   var choices = List.filled(leaving.size + 1, List.filled(arriving.size + 1, finished))
-  for left in reverse 0..=leaving.size {
-    for arrived in reverse 0..=arriving.size {
+  for left in reverse 0..leaving.size + 1 {
+    invariant is_filled_from(left, 0, choices, leaving, arriving)
+
+    for arrived in reverse 0..arriving.size + 1 {
+      invariant is_filled_from(left, arrived, choices, leaving, arriving)
+
       var options = List<Choice>()
       (from, to) = (leaving.get(left), arriving.get(arrived))
       if from is some(a) and to is some(b) and are_related(a, b) {
@@ -102,6 +114,32 @@ fn best_choices(leaving: [Note], arriving: [Note]) -> List<List<Choice>> {
   }
 
   choices
+}
+
+// The table is filled backward, and every choice from this row and column on can be carried out.
+spec fn is_filled_from(
+  row: Int,
+  column: Int,
+  choices: [List<Choice>],
+  leaving: [Note],
+  arriving: [Note],
+) -> Bool {
+  every left in 0..=leaving.size {
+    every arrived in 0..=arriving.size {
+      if left > row or (left == row and arrived >= column) {
+        is_possible(choices[left][arrived].kind, leaving.get(left), arriving.get(arrived))
+      }
+    }
+  }
+}
+
+spec fn is_possible(kind: Kind, from: Note?, to: Note?) -> Bool {
+  if from is none and to is none { return true }
+  match kind {
+    :remove => from is not none
+    :add => to is not none
+    :shift => from is some(a) and to is some(b) and are_related(a, b)
+  }
 }
 
 fn choose(kind: Kind, extra_cost: Int, next: Choice) -> Choice {
