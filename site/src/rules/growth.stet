@@ -4,7 +4,7 @@ import ./matching
 import ./note { Note, steps_per_bar }
 import ./order { are_same_changes }
 import ./smoothing
-import ./stages { differ_by, keeps_shared_notes, stages_between }
+import ./stages { differ_by, is_drawn_from, keeps_shared_notes, stages_between }
 import ./tune { Tune }
 
 // Every stage is a Tune, so none has notes that overlap or a note of zero length.
@@ -23,6 +23,8 @@ pub type Growth {
   claim every change in @changes { is_small(change) }
   // A note that both tunes have never moves.
   claim every stage in @stages { keeps_shared_notes(stage, @tadpole, @frog) }
+  // No stage has a note that's in neither tune.
+  claim every stage in @stages { is_drawn_from(stage, @tadpole, @frog) }
   // This is what lets the changes be put in another order.
   claim connect(@changes, @tadpole, @frog) and are_in_safe_order(@changes)
 
@@ -87,7 +89,21 @@ pub fn Growth.maturity(self, stage: Int) -> F64 { F64(stage) / F64(max(1, @last_
 
 // A lap takes as many whole bars as the longer tune needs.
 pub fn Growth.lap_steps(self) -> Int {
+  claim result is 8 | 16 | 24 | 32
+
+  // Every note of every stage ends within the lap.
+  claim every stage in @stages { ends_by(stage, result) }
+
+  // It has no bar to spare.
+  claim result == 8 or not (ends_by(@tadpole, result - 8) and ends_by(@frog, result - 8))
+
   max(1, max(@tadpole.end(), @frog.end()).ceil_div(steps_per_bar)) * steps_per_bar
+}
+
+pub spec fn ends_by(tune: Tune, step: Int) -> Bool {
+  every note: Note {
+    if tune.has(note) { note.start + note.length <= step }
+  }
 }
 
 // Which of the two tunes a note belongs to.

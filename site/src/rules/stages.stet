@@ -18,6 +18,7 @@ pub fn stages_between(from: Tune, to: Tune, changes: [Change]) -> List<Tune> {
   claim result[0] == from and result[changes.size] == to
   claim every at, change in changes { differ_by(result[at], result[at + 1], change) }
   claim every stage in result { keeps_shared_notes(stage, from, to) }
+  claim every stage in result { is_drawn_from(stage, from, to) }
 
   var stages: List<Tune> = [from]
   for done, change in changes {
@@ -43,5 +44,11 @@ pub fn stages_between(from: Tune, to: Tune, changes: [Change]) -> List<Tune> {
 pub spec fn keeps_shared_notes(stage: Tune, from: Tune, to: Tune) -> Bool {
   every note: Note {
     if from.has(note) and to.has(note) { stage.has(note) }
+  }
+}
+
+pub spec fn is_drawn_from(stage: Tune, from: Tune, to: Tune) -> Bool {
+  every note: Note {
+    if stage.has(note) { from.has(note) or to.has(note) }
   }
 }

@@ -55,9 +55,23 @@ pub spec fn are_in_sequence(notes: [Note]) -> Bool {
 }
 
 // The first step after the last note.
-pub fn Tune.end(self) -> Int { @notes().last()?.end() else 0 }
+pub fn Tune.end(self) -> Int {
+  claim every note: Note {
+    if @has(note) { note.end() <= result }
+  }
 
-pub fn Tune.note_at(self, step: Int) -> Note? { @notes().first_where(note => note.sounds_at(step)) }
+  claim result == 0 or any note: Note { @has(note) and note.end() == result }
+
+  @notes().last()?.end() else 0
+}
+
+pub fn Tune.note_at(self, step: Int) -> Note? {
+  claim every note: Note {
+    (result == note) == (@has(note) and note.start <= step < note.start + note.length)
+  }
+
+  @notes().first_where(note => note.sounds_at(step))
+}
 
 pub fn Tune.has_room_for(self, note: Note) -> Bool {
   claim result == every other: Note { not (@has(other) and other.overlaps(note)) }
