@@ -26,3 +26,10 @@ pub fn Note.sounds_at(self, step: Int) -> Bool { @start <= step < @end() }
 
 // A tune has one voice, so notes overlap if they share any time, whatever their pitches.
 pub fn Note.overlaps(self, other: Note) -> Bool { @start < other.end() and other.start < @end() }
+
+// The code and the claims share these three helpers, so this says what they have to mean.
+pub proof fn helpers_agree(note: Note, other: Note, step: Int) {
+  claim note.end() == note.start + note.length
+  claim note.sounds_at(step) == (0 <= step - note.start < note.length)
+  claim note.overlaps(other) == (note.sounds_at(other.start) or other.sounds_at(note.start))
+}

@@ -16,11 +16,29 @@ pub fn written_over(tune: Tune, note: Note) -> Tune {
     if tune.has(other) and not other.overlaps(note) { result.has(other) }
   }
 
+  // Its other notes are just what's left of the old ones.
+  claim every kept: Note {
+    result.has(kept)
+      == (kept == note or any other: Note { tune.has(other) and remains_of(kept, other, note) })
+  }
+
+  // Apart from the new note, it sings nothing that wasn't already sung at that step.
+  claim every kept: Note {
+    if result.has(kept) and kept != note {
+      any other: Note { tune.has(other) and is_part_of(kept, other) }
+    }
+  }
+
   var written = Tune()
   written.add(note)
   notes = tune.notes()
   for at, other in notes {
     invariant every done in notes[..at] { done.overlaps(note) or written.has(done) }
+    invariant every kept: Note {
+      written.has(kept)
+        == (kept == note or any done in notes[..at] { remains_of(kept, done, note) })
+    }
+
     invariant every kept: Note {
       if written.has(kept) and kept != note { at > 0 and kept.end() <= notes[at - 1].end() }
     }
@@ -31,8 +49,25 @@ pub fn written_over(tune: Tune, note: Note) -> Tune {
   written
 }
 
+// Whether `kept` is what remains of `other` once `note` is written. It has the same pitch, and all
+// of the time that `other` had before the note, or if there was none, all that it had after it.
+pub spec fn remains_of(kept: Note, other: Note, note: Note) -> Bool {
+  kept.pitch == other.pitch
+    and if other.start < note.start {
+      kept.start == other.start and kept.end() == min(other.end(), note.start)
+    } else {
+      kept.start == max(other.start, note.end()) and kept.end() == other.end()
+    }
+}
+
+pub spec fn is_part_of(part: Note, whole: Note) -> Bool {
+  part.pitch == whole.pitch and whole.start <= part.start and part.end() <= whole.end()
+}
+
 // A note that's written in the middle of another leaves only its beginning.
 fn left_beside(other: Note, note: Note) -> Note? {
+  claim every kept: Note { (result == kept) == remains_of(kept, other, note) }
+
   if not other.overlaps(note) { return other }
   if other.start < note.start { return Note { ..other, length: note.start - other.start } }
   Note.on_grid(note.end(), other.end() - note.end(), other.pitch)
@@ -40,6 +75,16 @@ fn left_beside(other: Note, note: Note) -> Note? {
 
 // Does nothing if the first note has gone.
 pub fn replaced(take tune: Tune, note: Note, replacement: Note) -> Tune {
+  claim if not (old tune).has(note) { result == old tune }
+  claim if (old tune).has(note) {
+    every kept: Note {
+      result.has(kept)
+        == (kept == replacement or any other: Note {
+          (old tune).has(other) and other != note and remains_of(kept, other, replacement)
+        })
+    }
+  }
+
   if not tune.has(note) { return tune }
   tune.remove(note)
   written_over(tune, replacement)

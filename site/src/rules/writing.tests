@@ -11,6 +11,10 @@ test "a new note cuts back or removes the notes under it" {
   expect written("C4:2", "G4:2") == "G4:2"
 }
 
+test "a note that has gone isn't replaced" {
+  expect replaced(tune_of("D4:2"), note_of("C4:2"), note_of("E4:2")) == tune_of("D4:2")
+}
+
 // Drags through some steps at the pitch of G4, in the tune "C4:2 D4:2".
 fn dragged(grip: Grip, steps: [Int]) -> Text {
   first = Cell { step: steps[0], pitch: 7 }
