@@ -1,7 +1,9 @@
 // Tunes as text, such as "C4:2 -:1 G4:1". Each word is a pitch, or a dash for a rest, and then a
 // length in steps.
 import ./note { Note, Pitch, pitch_count, step_count }
-import ./tune { Tune }
+import ./tune { Tune, are_in_sequence, same_notes_same_tune }
+
+part proofs/notation
 
 const pitch_names: [Str; pitch_count] = [
   "G3", "A3", "B3", "C4", "D4", "E4", "F4", "G4", "A4", "B4", "C5", "D5", "E5",
@@ -12,20 +14,38 @@ pub fn pitch_name(pitch: Pitch) -> Text { pitch_names[pitch] }
 pub fn pitch_letter(pitch: Pitch) -> Text { pitch_names[pitch].first_bytes(1) }
 
 pub fn write(tune: Tune) -> Text {
+  claim spells(result, tune)
+
+  notes = tune.notes()
   var words = List<Text>(), step = 0
-  for note in tune.notes() {
+  for at, note in notes {
+    invariant words + words_for(notes[at..], step) == words_for(notes, 0)
+
     if note.start > step { words.push("-:{note.start - step}") }
     words.push("{pitch_name(note.pitch)}:{note.length}")
     step = note.end()
   }
 
+  proof written_words_make_sense(notes, 0)
+  proof joined_words_come_apart(words_for(notes, 0))
   words.join(" ")
 }
 
 // Returns none if a word makes no sense, or the tune is too long for the grid.
 pub fn parse(text: Str) -> Tune? {
+  claim (result is not none) == is_score(text.word_list(), 0)
+  claim if result is some(tune) { spells(text, tune) }
+
   var notes = List<Note>(), step = 0
   for word in text.words() {
+    invariant 0 <= step <= step_count
+    invariant are_in_sequence(notes) and every note in notes { note.end() <= step }
+    invariant is_score(text.word_list(), 0) == is_score(_rest.remaining(), step)
+    invariant every note: Note {
+      names_note(text.word_list(), 0, note)
+        == (notes.has(note) or names_note(_rest.remaining(), step, note))
+    }
+
     (name, some(digits)) = word.cut(':') else return none
     length = try digits.to_int()
     if not (1 <= length <= step_count - step) { return none }
@@ -37,4 +57,42 @@ pub fn parse(text: Str) -> Tune? {
   }
 
   Tune.from_notes(notes)
+}
+
+// Links, reloads and kept creatures all rest on this.
+pub proof fn reads_back(tune: Tune) {
+  claim parse(write(tune)) == tune
+
+  if parse(write(tune)) is some(found) { same_notes_same_tune(found, tune) }
+}
+
+// The text is well formed, and names just the notes of this tune.
+pub spec fn spells(text: [u8], tune: Tune) -> Bool {
+  is_score(text.word_list(), 0)
+    and every note: Note { tune.has(note) == names_note(text.word_list(), 0, note) }
+}
+
+// Every word is a pitch or a rest with a length, and from this step on they all fit the grid.
+pub spec fn is_score(words: [[u8]], step: Int) -> Bool {
+  word = words.first() else return true
+  (name_in(word) == "-" or any name in pitch_names { name == name_in(word) })
+    and 1 <= length_in(word) <= step_count - step
+    and is_score(words[1..], step + length_in(word))
+}
+
+// One of the words stands for this note, if the first of them starts at this step.
+spec fn names_note(words: [[u8]], step: Int, note: Note) -> Bool {
+  word = words.first() else return false
+  (note.start == step
+      and note.length == length_in(word)
+      and pitch_names[note.pitch] == name_in(word))
+    or names_note(words[1..], step + length_in(word), note)
+}
+
+spec fn name_in(word: [u8]) -> [u8] { word.cut(':').0 }
+
+// This is 0 if the word has no length.
+spec fn length_in(word: [u8]) -> Int {
+  digits = word.cut(':').1 else return 0
+  parsed_int(digits) else 0
 }

@@ -21,8 +21,15 @@ pub fn Tune.new() -> Tune {
 
 // Returns none if any of the notes overlap.
 pub fn Tune.from_notes(notes: [Note]) -> Tune? {
+  claim if are_in_sequence(notes) { result is not none }
+  claim if result is some(tune) {
+    every note: Note { tune.has(note) == notes.has(note) }
+  }
+
   var tune = Tune()
-  for note in notes {
+  for at, note in notes {
+    invariant every other: Note { tune.has(other) == notes[..at].has(other) }
+
     if not tune.has_room_for(note) { return none }
     tune.add(note)
   }
