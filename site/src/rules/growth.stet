@@ -2,7 +2,7 @@
 import ./change { Change, are_in_safe_order, connect, is_small }
 import ./matching
 import ./note { Note, steps_per_bar }
-import ./order { are_same_changes }
+import ./order { are_same_changes, can_be_followed, is_free_to_move, is_moved }
 import ./smoothing
 import ./stages { differ_by, is_drawn_from, keeps_shared_notes, stages_between }
 import ./tune { Tune }
@@ -45,12 +45,15 @@ fn by_way_of(take changes: List<Change>, tadpole: Tune, frog: Tune) -> Growth {
 // The same growth, with its changes as near to the order of `wish` as is safe.
 pub fn Growth.following(self, wish: [Change]) -> Growth {
   claim is_reordering(result, self)
+  claim if can_be_followed(wish, @changes) { result.changes == wish }
 
   by_way_of(order.following(@changes, wish), @tadpole, @frog)
 }
 
 pub fn Growth.with_change_moved(self, from: Int, to: Int) -> Growth {
+  require 0 <= from < @changes.size and 0 <= to < @changes.size
   claim is_reordering(result, self)
+  claim if is_free_to_move(@changes, from, to) { is_moved(result.changes, @changes, from, to) }
 
   by_way_of(order.moved(@changes, from, to), @tadpole, @frog)
 }

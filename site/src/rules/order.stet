@@ -9,26 +9,59 @@ fn is_ready(change: Change, remaining: [Change]) -> Bool {
   not remaining.any(other => other != change and change.waits_for(other))
 }
 
+pub spec fn can_be_followed(wish: [Change], changes: [Change]) -> Bool {
+  are_in_safe_order(wish) and are_same_changes(wish, changes)
+}
+
 // Follows the order of `wish`, except that a change is held back until there's room for it. Those
 // that the wish leaves out come as late as they can.
 pub fn following(changes: [Change], wish: [Change]) -> List<Change> {
   proved require are_in_safe_order(changes)
   claim are_in_safe_order(result) and are_same_changes(result, changes)
+  claim if can_be_followed(wish, changes) { result == wish }
 
   var ordered: List<Change> = changes
   for done in 0..changes.size {
+    invariant if can_be_followed(wish, changes) {
+      every at in 0..done { ordered[at] == wish[at] }
+    }
+
+    proof if can_be_followed(wish, changes) { next_wish_comes_first(ordered, wish, done) }
     slide(edit ordered, done + most_wanted(ordered[done..], wish), done)
   }
 
   ordered
 }
 
+// If a safe wish has been followed so far, its next change is ready, and no other is wanted as
+// much.
+proof fn next_wish_comes_first(ordered: [Change], wish: [Change], done: Int) {
+  require are_in_safe_order(ordered) and 0 <= done < ordered.size
+  require can_be_followed(wish, ordered) and every at in 0..done { ordered[at] == wish[at] }
+  claim ordered[done..].has(wish[done]) and is_ready(wish[done], ordered[done..])
+  claim every change in ordered[done..] {
+    change == wish[done] or rank(wish[done], wish) < rank(change, wish)
+  }
+
+  prove every at in 0..done { ordered[at] != wish[done] }
+  prove every change in ordered[done..] {
+    every at in 0..done { wish[at] != change }
+  }
+
+  prove every change in ordered[done..] {
+    done <= rank(change, wish) < wish.size and wish[rank(change, wish)] == change
+  }
+}
+
 // In a safe order the first change is always ready, so there's always one to choose.
 fn most_wanted(remaining: [Change], wish: [Change]) -> Int {
   proved require not remaining.is_empty() and are_in_safe_order(remaining)
   claim 0 <= result < remaining.size and is_ready(remaining[result], remaining)
+  claim every change in remaining {
+    if is_ready(change, remaining) { rank(remaining[result], wish) <= rank(change, wish) }
+  }
 
-  ranks = remaining.map(change => wish.find(change) else wish.size)
+  ranks = remaining.map(change => rank(change, wish))
   var best = 0
   for at, change in remaining {
     if ranks[at] < ranks[best] and is_ready(change, remaining) { best = at }
@@ -37,16 +70,22 @@ fn most_wanted(remaining: [Change], wish: [Change]) -> Int {
   best
 }
 
+fn rank(change: Change, wish: [Change]) -> Int { wish.find(change) else wish.size }
+
 // Moves one change past those as far as `to`. Any that it can't pass are pushed along ahead of it.
 pub fn moved(changes: [Change], from: Int, to: Int) -> List<Change> {
   proved require are_in_safe_order(changes)
   require 0 <= from < changes.size and 0 <= to < changes.size
   claim are_in_safe_order(result) and are_same_changes(result, changes)
+  claim if is_free_to_move(changes, from, to) { is_moved(result, changes, from, to) }
 
   var ordered: List<Change> = changes, place = from
   for at in reverse to..from {
     // The change has reached `place`, and those that it is pushing lie between there and `at`.
     invariant at <= place <= from
+    invariant if is_free_to_move(changes, from, to) {
+      place == at and is_moved(ordered, changes, from, place)
+    }
 
     if not ordered[at + 1..=place].any(pushed => pushed.waits_for(ordered[at])) {
       slide(edit ordered, at, place)
@@ -54,7 +93,11 @@ pub fn moved(changes: [Change], from: Int, to: Int) -> List<Change> {
     }
   }
 
-  for at in from + 1..=to {
+  for at in from + 1..to + 1 {
+    invariant if from < to and is_free_to_move(changes, from, to) {
+      place == at - 1 and is_moved(ordered, changes, from, place)
+    }
+
     if not ordered[place..at].any(pushed => ordered[at].waits_for(pushed)) {
       slide(edit ordered, at, place)
       place += 1
@@ -68,10 +111,34 @@ pub fn moved(changes: [Change], from: Int, to: Int) -> List<Change> {
 fn slide(edit changes: List<Change>, from: Int, to: Int) {
   proved require are_in_safe_order(changes)
   proved require 0 <= from < changes.size and 0 <= to < changes.size
-  proved require every at in to..from { not changes[from].waits_for(changes[at]) }
-  proved require every at in from + 1..=to { not changes[at].waits_for(changes[from]) }
+  proved require is_free_to_move(changes, from, to)
   claim are_in_safe_order(changes) and are_same_changes(changes, old changes)
+  claim is_moved(changes, old changes, from, to)
 
   change = changes.remove(from)
   changes.insert(to, change)
+}
+
+// On its way, the change passes none that it waits for, and none that waits for it.
+pub spec fn is_free_to_move(changes: [Change], from: Int, to: Int) -> Bool {
+  (every at in to..from { not changes[from].waits_for(changes[at]) })
+    and every at in from + 1..=to { not changes[at].waits_for(changes[from]) }
+}
+
+// The change has gone from one place to the other, and the rest have kept their order.
+pub spec fn is_moved(later: [Change], earlier: [Change], from: Int, to: Int) -> Bool {
+  later.size == earlier.size and every at, change in later {
+    change
+      == earlier[
+        if at == to {
+          from
+        } else if from <= at < to {
+          at + 1
+        } else if to < at <= from {
+          at - 1
+        } else {
+          at
+        }
+      ]
+  }
 }
