@@ -1,7 +1,9 @@
 // Matches the notes of two tunes, to find a short list of changes that turns one into the other.
 import ./change { Change, any_gives, any_takes, are_in_safe_order, are_related, connect, is_small }
-import ./note { Note }
+import ./note { Note, step_count }
 import ./tune { Tune, are_in_sequence }
+
+part proofs/matching
 
 // This is more than the distances of all of a tune's shifts can add up to. So the fewest changes
 // win, and distance only breaks a tie.
@@ -12,13 +14,37 @@ pub fn changes_between(from: Tune, to: Tune) -> List<Change> {
   claim connect(result, from, to)
   claim are_in_safe_order(result)
   claim every change in result { is_small(change) }
+  claim result.size == fewest_changes(only_in(from, to), only_in(to, from), 0, 0)
 
   pair_up(only_in(from, to), only_in(to, from))
 }
 
+// Each note that's in just one tune takes a change, and each pair saves one. No other way of
+// pairing them saves more than `changes_between` does.
+pub proof fn no_pairing_is_shorter(from: Tune, to: Tune, pairs: [(Note, Note)]) {
+  require is_pairing(pairs, only_in(from, to), only_in(to, from))
+  claim changes_between(from, to).size
+    <= only_in(from, to).size + only_in(to, from).size - pairs.size
+
+  fewest_beats(pairs, only_in(from, to), only_in(to, from), 0, 0)
+}
+
+// Each pair would make a small shift, and no two pairs cross or share a note.
+spec fn is_pairing(pairs: [(Note, Note)], leaving: [Note], arriving: [Note]) -> Bool {
+  (every pair in pairs {
+    leaving.has(pair.0) and arriving.has(pair.1) and is_small(:shift(pair.0, pair.1))
+  })
+    and every later in 0..pairs.size {
+      every earlier in 0..later {
+        pairs[earlier].0.start < pairs[later].0.start
+          and pairs[earlier].1.start < pairs[later].1.start
+      }
+    }
+}
+
 fn only_in(tune: Tune, other: Tune) -> List<Note> {
   claim every note: Note { result.has(note) == (tune.has(note) and not other.has(note)) }
-  claim are_in_sequence(result)
+  claim are_in_sequence(result) and result.size <= step_count
 
   tune.notes().filter(note => not other.has(note))
 }
@@ -28,10 +54,12 @@ fn only_in(tune: Tune, other: Tune) -> List<Note> {
 fn pair_up(leaving: [Note], arriving: [Note]) -> List<Change> {
   proved require are_in_sequence(leaving) and are_in_sequence(arriving)
   proved require every note in leaving { not arriving.has(note) }
+  proved require leaving.size <= step_count and arriving.size <= step_count
   claim every note: Note { any_takes(result, note) == leaving.has(note) }
   claim every note: Note { any_gives(result, note) == arriving.has(note) }
   claim are_in_safe_order(result)
   claim every change in result { is_small(change) }
+  claim result.size == fewest_changes(leaving, arriving, 0, 0)
 
   choices = best_choices(leaving, arriving)
   var changes = List<Change>(), left = 0, arrived = 0
@@ -39,6 +67,8 @@ fn pair_up(leaving: [Note], arriving: [Note]) -> List<Change> {
     invariant 0 <= left <= leaving.size and 0 <= arrived <= arriving.size
     invariant every note: Note { any_takes(changes, note) == leaving[..left].has(note) }
     invariant every note: Note { any_gives(changes, note) == arriving[..arrived].has(note) }
+    invariant changes.size + fewest_changes(leaving, arriving, left, arrived)
+      == fewest_changes(leaving, arriving, 0, 0)
 
     change: Change = match choices[left][arrived].kind {
       :remove => :remove(leaving[left])
@@ -89,6 +119,7 @@ data Choice { kind: Kind, cost: Int }
 
 // The choice at [left][arrived] is the best one when that many notes of each list are dealt with.
 fn best_choices(leaving: [Note], arriving: [Note]) -> List<List<Choice>> {
+  proved require leaving.size <= step_count and arriving.size <= step_count
   claim result.size == leaving.size + 1
   claim every row in result { row.size == arriving.size + 1 }
   claim is_filled_from(0, 0, result, leaving, arriving)
@@ -114,32 +145,6 @@ fn best_choices(leaving: [Note], arriving: [Note]) -> List<List<Choice>> {
   }
 
   choices
-}
-
-// The table is filled backward, and every choice from this row and column on can be carried out.
-spec fn is_filled_from(
-  row: Int,
-  column: Int,
-  choices: [List<Choice>],
-  leaving: [Note],
-  arriving: [Note],
-) -> Bool {
-  every left in 0..=leaving.size {
-    every arrived in 0..=arriving.size {
-      if left > row or (left == row and arrived >= column) {
-        is_possible(choices[left][arrived].kind, leaving.get(left), arriving.get(arrived))
-      }
-    }
-  }
-}
-
-spec fn is_possible(kind: Kind, from: Note?, to: Note?) -> Bool {
-  if from is none and to is none { return true }
-  match kind {
-    :remove => from is not none
-    :add => to is not none
-    :shift => from is some(a) and to is some(b) and are_related(a, b)
-  }
 }
 
 fn choose(kind: Kind, extra_cost: Int, next: Choice) -> Choice {

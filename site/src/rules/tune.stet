@@ -43,6 +43,7 @@ pub fn Tune.has(self, note: Note) -> Bool { @starts[note.start] == note }
 pub fn Tune.notes(self) -> List<Note> {
   claim every note: Note { result.has(note) == @has(note) }
   claim are_in_sequence(result)
+  claim result.size <= step_count
 
   var notes = List<Note>()
   for step in 0..step_count {
