@@ -1,9 +1,12 @@
 // A change is one edit to one note, and is all that lies between two neighboring stages.
-import ./note { Note }
+import ./note { Note, step_count }
 import ./tune { Tune }
 
 // A shift moves a note by at most a fifth, and its start and its length by at most two beats.
 const farthest_shift = 4
+
+// At worst, a note is removed and another added at every step.
+pub const most_changes = 2 * step_count
 
 pub type Change = add(Note) | remove(Note) | shift(from: Note, to: Note)
 

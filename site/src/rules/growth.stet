@@ -1,5 +1,5 @@
 // A growth is the whole way from one tune to another. Its claims are the rules of the page.
-import ./change { Change, are_in_safe_order, connect, is_small }
+import ./change { Change, are_in_safe_order, connect, is_small, most_changes }
 import ./matching
 import ./note { Note, steps_per_bar }
 import ./order { are_same_changes, can_be_followed, is_free_to_move, is_moved }
@@ -14,7 +14,7 @@ pub type Growth {
   pub readonly changes: List<Change>,
   pub readonly stages: List<Tune>,
 }
-  claim @stages.size == @changes.size + 1
+  claim @stages.size == @changes.size + 1 and @changes.size <= most_changes
   // The first and last stages are exactly the two tunes.
   claim @stages[0] == @tadpole and @stages[@changes.size] == @frog
   // Neighboring stages differ by the one change that's listed between them.
@@ -30,6 +30,8 @@ pub type Growth {
 
 pub fn Growth.new(tadpole: Tune, frog: Tune) -> Growth {
   claim result.tadpole == tadpole and result.frog == frog
+  claim never panics
+  claim terminates
 
   by_way_of(matching.changes_between(tadpole, frog), tadpole, frog)
 }
@@ -37,6 +39,7 @@ pub fn Growth.new(tadpole: Tune, frog: Tune) -> Growth {
 fn by_way_of(take changes: List<Change>, tadpole: Tune, frog: Tune) -> Growth {
   proved require connect(changes, tadpole, frog) and are_in_safe_order(changes)
   proved require every change in changes { is_small(change) }
+  proved require changes.size <= most_changes
 
   stages = stages_between(tadpole, frog, changes)
   Growth { tadpole, frog, changes, stages }
@@ -46,6 +49,8 @@ fn by_way_of(take changes: List<Change>, tadpole: Tune, frog: Tune) -> Growth {
 pub fn Growth.following(self, wish: [Change]) -> Growth {
   claim is_reordering(result, self)
   claim if can_be_followed(wish, @changes) { result.changes == wish }
+  claim never panics
+  claim terminates
 
   by_way_of(order.following(@changes, wish), @tadpole, @frog)
 }
@@ -54,6 +59,8 @@ pub fn Growth.with_change_moved(self, from: Int, to: Int) -> Growth {
   require 0 <= from < @changes.size and 0 <= to < @changes.size
   claim is_reordering(result, self)
   claim if is_free_to_move(@changes, from, to) { is_moved(result.changes, @changes, from, to) }
+  claim never panics
+  claim terminates
 
   by_way_of(order.moved(@changes, from, to), @tadpole, @frog)
 }
@@ -62,6 +69,8 @@ pub fn Growth.with_change_moved(self, from: Int, to: Int) -> Growth {
 pub fn Growth.smoothed(self) -> Growth {
   claim is_reordering(result, self)
   claim result.roughness() <= @roughness()
+  claim never panics
+  claim terminates
 
   found = @following(smoothing.smooth_order(@tadpole, @changes, @lap_steps()))
   if found.roughness() < @roughness() { found } else { self }
@@ -72,11 +81,16 @@ pub fn Growth.smoothed(self) -> Growth {
 pub fn Growth.from_stage(self, stage: Int) -> Growth {
   require 0 <= stage <= @last_stage()
   claim result.tadpole == @stages[stage] and result.frog == @frog
+  claim never panics
+  claim terminates
 
   Growth(@stages[stage], @frog).following(@changes[stage..])
 }
 
 pub fn Growth.roughness(self) -> Int {
+  claim never panics
+  claim terminates
+
   lap_steps = @lap_steps()
   @stages.sum(stage => smoothing.roughness(stage, lap_steps))
 }

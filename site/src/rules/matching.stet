@@ -1,5 +1,7 @@
 // Matches the notes of two tunes, to find a short list of changes that turns one into the other.
-import ./change { Change, any_gives, any_takes, are_in_safe_order, are_related, connect, is_small }
+import ./change {
+  Change, any_gives, any_takes, are_in_safe_order, are_related, connect, is_small, most_changes,
+}
 import ./note { Note, step_count }
 import ./tune { Tune, are_in_sequence }
 
@@ -14,7 +16,9 @@ pub fn changes_between(from: Tune, to: Tune) -> List<Change> {
   claim connect(result, from, to)
   claim are_in_safe_order(result)
   claim every change in result { is_small(change) }
-  claim result.size == fewest_changes(only_in(from, to), only_in(to, from), 0, 0)
+  claim result.size == fewest_changes(only_in(from, to), only_in(to, from), 0, 0) <= most_changes
+  claim never panics
+  claim terminates
 
   pair_up(only_in(from, to), only_in(to, from))
 }

@@ -15,6 +15,8 @@ pub fn pitch_letter(pitch: Pitch) -> Text { pitch_names[pitch].first_bytes(1) }
 
 pub fn write(tune: Tune) -> Text {
   claim spells(result, tune)
+  claim never panics
+  claim terminates
 
   notes = tune.notes()
   var words = List<Text>(), step = 0
@@ -35,6 +37,8 @@ pub fn write(tune: Tune) -> Text {
 pub fn parse(text: Str) -> Tune? {
   claim (result is not none) == is_score(text.word_list(), 0)
   claim if result is some(tune) { spells(text, tune) }
+  claim never panics
+  claim terminates
 
   var notes = List<Note>(), step = 0
   for word in text.words() {
