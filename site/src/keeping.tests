@@ -39,6 +39,15 @@ test "a kept creature can be used as either tune on a later visit" {
   expect tunes(tab) == expected
 }
 
+test "a kept creature still has its rests and its last bar after a reload" {
+  tab = open_pond("-:3 G3:11 -:17 E5:1", "-:3 A3:11 -:17 D5:1", order: "0 1")
+  keep_stage_one(tab)
+  tab.reload()
+  tab.click(css(".kept"))
+  tab.click("Use as the frog")
+  expect tunes(tab) == "-:3 G3:11 -:17 D5:1 > -:3 G3:11 -:17 D5:1"
+}
+
 test "a creature that's let go by mistake can be caught again" {
   tab = open_small_pond()
   keep_stage_one(tab)

@@ -28,6 +28,20 @@ test "an order is kept, and a button that changes nothing leaves nothing to undo
   expect tab.texts(css("li .what")) == shuffled
 }
 
+test "the longest growth keeps its order through a reload, and a link to another browser" {
+  set_time_limit(120s)
+  tab = open_pond("G3:1 ".repeat(32), "E5:1 ".repeat(32))
+  tab.click("Shuffle")
+  shuffled = tab.texts(css("li .what"))
+  tab.reload()
+  expect shuffled.size == 64 and tab.texts(css("li .what")) == shuffled
+
+  tab.click("Copy link")
+  link = tab.copied() else ""
+  friend = open_tab("/?{link.cut('?').1 else ""}", browser: "friend")
+  expect friend.texts(css("li .what")) == shuffled
+}
+
 test "opening a friend's link doesn't lose one's own tunes" {
   tab = open_pond("", "G4:1")
   click_cell(tab, "Tadpole tune", 0.0, "C4")

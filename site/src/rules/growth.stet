@@ -25,11 +25,16 @@ pub type Growth {
   claim every stage in @stages { keeps_shared_notes(stage, @tadpole, @frog) }
   // No stage has a note that's in neither tune.
   claim every stage in @stages { is_drawn_from(stage, @tadpole, @frog) }
+  // Whatever their order, the changes are those that matching finds, so they're as few as can be.
+  claim if matching.changes_between(@tadpole, @frog) returns matched {
+    are_same_changes(@changes, matched)
+  }
   // This is what lets the changes be put in another order.
   claim connect(@changes, @tadpole, @frog) and are_in_safe_order(@changes)
 
 pub fn Growth.new(tadpole: Tune, frog: Tune) -> Growth {
   claim result.tadpole == tadpole and result.frog == frog
+  claim result.changes == matching.changes_between(tadpole, frog)
   claim never panics
   claim terminates
 
@@ -40,6 +45,9 @@ fn by_way_of(take changes: List<Change>, tadpole: Tune, frog: Tune) -> Growth {
   proved require connect(changes, tadpole, frog) and are_in_safe_order(changes)
   proved require every change in changes { is_small(change) }
   proved require changes.size <= most_changes
+  proved require if matching.changes_between(tadpole, frog) returns matched {
+    are_same_changes(changes, matched)
+  }
 
   stages = stages_between(tadpole, frog, changes)
   Growth { tadpole, frog, changes, stages }

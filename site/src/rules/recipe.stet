@@ -1,7 +1,9 @@
 // A recipe is a growth written down, to be saved or shared. It may have been changed by hand, so
 // the growth is always worked out afresh, and its order is only taken as a wish.
 import json { Json }
+import ./change { Change }
 import ./growth { Growth }
+import ./matching { changes_between }
 import ./notation
 
 // The order has the place of each change in the list that matching gives.
@@ -9,20 +11,67 @@ pub data Recipe { tadpole: Text, frog: Text, order: Text = "" }
 pub Recipe is Json
 
 pub fn Recipe.for_growth(growth: Growth) -> Recipe {
-  matched = Growth(growth.tadpole, growth.frog).changes
-  places = growth.changes.filter_map(change => matched.find(change))
+  claim never panics
+  claim terminates
+
   Recipe {
     tadpole: notation.write(growth.tadpole),
     frog: notation.write(growth.frog),
-    order: places.map(place => "{place}").join(" "),
+    order: write_order(growth.changes, Growth(growth.tadpole, growth.frog).changes),
   }
 }
 
 // Returns none if either tune can't be read. With no order, it uses the smooth one.
 pub fn Recipe.grow(self) -> Growth? {
+  claim never panics
+  claim terminates
+
   growth = Growth(try notation.parse(@tadpole), try notation.parse(@frog))
-  wish = @order.words().list().filter_map(place => growth.changes.get(try place.to_int()))
+  wish = parse_order(@order, growth.changes)
   if wish.is_empty() { growth.smoothed() } else { growth.following(wish) }
+}
+
+// A growth that's saved or shared comes back with the same tunes, and its changes in the same
+// order.
+pub proof fn grows_back(growth: Growth) {
+  claim Recipe.for_growth(growth).grow() is some(regrown)
+    and regrown.tadpole == growth.tadpole
+    and regrown.frog == growth.frog
+    and regrown.changes == growth.changes
+
+  notation.reads_back(growth.tadpole)
+  notation.reads_back(growth.frog)
+  order_reads_back(growth.changes, changes_between(growth.tadpole, growth.frog))
+}
+
+fn write_order(changes: [Change], matched: [Change]) -> Text {
+  proved require every change in changes { matched.has(change) }
+  claim result.word_list().size == changes.size
+  claim every at, word in result.word_list() { change_at(word, matched) == changes[at] }
+
+  places = changes.filter_map(change => matched.find(change))
+  prove places.size == changes.size
+  prove every at, place in places { matched.get(place) == changes[at] }
+  words = places.map(place => "{place}")
+  proof notation.joined_words_come_apart(words)
+  words.join(" ")
+}
+
+// Skips any word that isn't the place of a change.
+fn parse_order(text: Str, matched: [Change]) -> List<Change> {
+  claim if every word in text.word_list() { change_at(word, matched) is not none } {
+    result.size == text.word_list().size
+      and every at, word in text.word_list() { change_at(word, matched) == result[at] }
+  }
+
+  text.words().list().filter_map(place => matched.get(try place.to_int()))
+}
+
+spec fn change_at(place: [u8], matched: [Change]) -> Change? { matched.get(try parsed_int(place)) }
+
+proof fn order_reads_back(changes: [Change], matched: [Change]) {
+  require every change in changes { matched.has(change) }
+  claim parse_order(write_order(changes, matched), matched) == changes
 }
 
 // Of the characters that a recipe is written with, only the space is special in an address.

@@ -9,6 +9,13 @@ test "a recipe gives back the same growth, in the same order" (seed: u32, other_
   expect Recipe.for_growth(growth).grow() == growth
 }
 
+test "a link has no character that an address would change" (seed: u32, other_seed: u32) {
+  recipe = Recipe.for_growth(Growth(random_tune(seed), random_tune(other_seed)))
+  for text in [recipe.tadpole, recipe.frog, recipe.order] {
+    expect text.bytes.all(byte => byte is 'A'..='G' | '0'..='9' | ':' | '-' | ' ')
+  }
+}
+
 test "a damaged or unsafe order still gives every change, safely" {
   recipe = Recipe { tadpole: "C4:4", frog: "C4:2 E4:2", order: each("1 0", "1 1", "-1 99 x", "") }
   expect recipe.grow()?.stages.map(notation.write) == ["C4:4", "C4:2", "C4:2 E4:2"]

@@ -1,4 +1,4 @@
-// The lemmas behind `write`'s claim.
+// Why written words read back.
 part of notation
 
 spec fn word_for(name: [u8], length: Int) -> [u8] { name + [':'] + signed_decimal(length) }
@@ -10,7 +10,7 @@ spec fn words_for(notes: [Note], step: Int) -> [[u8]] {
   if note.start > step { [word_for("-", note.start - step)] + from_note } else { from_note }
 }
 
-spec fn is_one_word(word: [u8]) -> Bool {
+pub spec fn is_one_word(word: [u8]) -> Bool {
   word.size > 0 and every byte in word { byte > ' ' }
 }
 
@@ -48,7 +48,7 @@ proof fn written_words_make_sense(notes: [Note], step: Int) {
   }
 }
 
-proof fn joined_words_come_apart(words: [[u8]]) {
+pub proof fn joined_words_come_apart(words: [[u8]]) {
   require every word in words { is_one_word(word) }
   claim words.join(" ").word_list() == words
 
