@@ -12,6 +12,19 @@ pub spec fn differ_by(earlier: Tune, later: Tune, change: Change) -> Bool {
   }
 }
 
+// This is `differ_by` for each kind of change, without the helpers that it shares with the code.
+pub proof fn changes_do_as_listed(earlier: Tune, later: Tune, change: Change, note: Note) {
+  require differ_by(earlier, later, change)
+
+  spec goes = earlier.has(note) and not later.has(note)
+  spec comes = later.has(note) and not earlier.has(note)
+  claim match change {
+    :add(added) => not goes and comes == (note == added)
+    :remove(removed) => goes == (note == removed) and not comes
+    :shift(from, to) => goes == (note == from) and comes == (note == to)
+  }
+}
+
 pub fn stages_between(from: Tune, to: Tune, changes: [Change]) -> List<Tune> {
   proved require connect(changes, from, to) and are_in_safe_order(changes)
   claim result.size == changes.size + 1

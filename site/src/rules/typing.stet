@@ -8,6 +8,10 @@ pub data Draft { tune: Tune, cursor: Cell }
 
 // Returns false if the key means nothing on a grid.
 pub fn Draft.press(edit self, key: Str, shift: Bool) -> Bool {
+  claim result or self == old self
+  claim if arrow(key) is not none and not shift { @tune == old @tune }
+  claim never panics
+
   if arrow(key) is some((across, up)) {
     if shift { @reshape(across, up) } else { @move_cursor(across, up) }
   } else if key == "Enter" {
@@ -60,6 +64,12 @@ fn Draft.toggle(edit self) {
 }
 
 fn Draft.erase(edit self, steps_back: Int) {
+  proved require steps_back is 0 | 1
+  spec step = max(0, old @cursor.step - steps_back)
+  claim every note: Note {
+    @tune.has(note) == ((old @tune).has(note) and not note.sounds_at(step))
+  }
+
   @move_cursor(-steps_back, 0)
   note = @tune.note_at(@cursor.step) else return
   @tune.remove(note)

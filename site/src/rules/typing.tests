@@ -28,3 +28,7 @@ test "Backspace takes back a note, and Delete erases the one at the cursor" {
   expect typed("", "c d Backspace e") == "C4:2 E4:2"
   expect typed("G4:2 A4:2", "ArrowRight ArrowRight Delete") == "G4:2"
 }
+
+test "on a rest, there's nothing to erase or reshape" {
+  expect typed("-:2 G4:2", each("Delete", "Backspace", "+ArrowRight", "+ArrowUp")) == "-:2 G4:2"
+}

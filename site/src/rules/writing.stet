@@ -5,6 +5,10 @@ import ./tune { Tune }
 pub data Cell { step: Step, pitch: Pitch }
 
 pub fn note_in(tune: Tune, cell: Cell) -> Note? {
+  claim every note: Note {
+    (result == note) == (tune.has(note) and note.sounds_at(cell.step) and note.pitch == cell.pitch)
+  }
+
   note = try tune.note_at(cell.step)
   if note.pitch == cell.pitch { note } else { none }
 }
@@ -132,7 +136,37 @@ pub fn Gesture.preview(self, tune: Tune) -> Tune {
 
 // A note that's pressed and let go without being dragged is erased.
 pub fn Gesture.finish(self, tune: Tune) -> Tune {
-  var finished = @preview(tune)
-  if @grip is :body(note) | :end(note) and not @has_moved { finished.remove(note) }
-  finished
+  // The note is put down, unless it left the tune while it was held, as Undo can make it.
+  claim match @grip {
+    :empty_cell => result.has(@note())
+    :body(held) | :end(held) => if not tune.has(held) {
+      result == tune
+    } else {
+      not @has_moved or result.has(@note())
+    }
+  }
+
+  // It harms no note but the one that's held, and those that it's put down on.
+  claim every other: Note {
+    if tune.has(other) and not @holds(other) and not other.overlaps(@note()) { result.has(other) }
+  }
+
+  // A click on a note erases that note, and does nothing else.
+  claim every clicked: Note {
+    if @holds(clicked) and not @has_moved {
+      every other: Note { result.has(other) == (tune.has(other) and other != clicked) }
+    }
+  }
+
+  claim never panics
+
+  if @grip is :body(note) | :end(note) and not @has_moved {
+    var erased = tune
+    erased.remove(note)
+    return erased
+  }
+
+  @preview(tune)
 }
+
+pub spec fn Gesture.holds(self, note: Note) -> Bool { @grip == :body(note) or @grip == :end(note) }

@@ -43,3 +43,7 @@ test "a click erases a note, but a drag that comes back doesn't" {
   expect dragged(:end(note_of("C4:2")), [1]) == "-:2 D4:2"
   expect dragged(:end(note_of("C4:2")), [1, 5, 1]) == "C4:2 D4:2"
 }
+
+test "a click on a note's end erases it, even if that end is wider than a cell" {
+  expect dragged(:end(note_of("C4:2")), [0]) == "-:2 D4:2"
+}
