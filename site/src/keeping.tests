@@ -57,3 +57,30 @@ test "a creature that's let go by mistake can be caught again" {
   tab.click("Catch it")
   expect tab.is_visible(first_kept)
 }
+
+test "two tabs fill one jar, and letting a creature go leaves another of the same age" {
+  (tab, other_tab) = (open_small_pond(), open_small_pond())
+  second_kept = "Two-legged tadpole that sings C4 E4 E5"
+  other_tab.click("Start to end")
+  keep_stage_one(other_tab)
+  keep_stage_one(tab)
+  expect [tab, other_tab].all(one => one.is_visible(first_kept) and one.is_visible(second_kept))
+
+  tab.click(first_kept)
+  tab.click("Let it go")
+  expect [tab, other_tab].all(one => not one.is_visible(first_kept) and one.is_visible(second_kept))
+}
+
+test "a creature that another tab keeps at the same moment isn't lost" {
+  tab = open_small_pond()
+  tab.store(:local, "jar", `[{"score": "A4:1", "maturity": 1}]`, is_heard: false)
+  keep_stage_one(tab)
+  tab.reload()
+  expect tab.is_visible("Frog that sings A4") and tab.is_visible(first_kept)
+}
+
+test "a damaged creature doesn't hide the others" {
+  tab = open_small_pond()
+  tab.store(:local, "jar", `[{"score": "C4:0", "maturity": 1}, {"score": "A4:1", "maturity": 1}]`)
+  expect tab.count(css(".kept")) == 1 and tab.is_visible("Frog that sings A4")
+}

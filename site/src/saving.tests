@@ -59,6 +59,12 @@ test "another tab's work is shown, and can't be undone from this one" {
   expect caption(tab) == "Tadpole stage 0 of 1" and tab.is_disabled("Undo")
 }
 
+test "another tab's work doesn't replace the tunes of an open link" {
+  tab = open_pond("D4:1", "E4:1")
+  tab.store(:local, "pond", `{"tadpole": "C4:1", "frog": "D4:1"}`)
+  expect tunes(tab) == "D4:1 > E4:1"
+}
+
 test "saved tunes that are damaged give way to the usual ones" {
   tab = open_tab("/")
   tab.store(:local, "pond", each("croak", `{"tadpole": "C4:0", "frog": ""}`))
