@@ -96,3 +96,16 @@ test("a note that began at a slower tempo doesn't sound over the next", async ()
   assert.ok(level(samples, 440, 0.5, 1) > 0.05 && level(samples, 261.63, 2.5, 3) > 0.05)
   assert.ok(level(samples, 440, 2.5, 3) < 0.001)
 })
+
+test("after a stall the tune carries on, with no note lost or rushed", async () => {
+  const tune = "C4:2 D4:1 E4:1 F4:2 G4:2"
+  const samples = await record(link(tune, tune), 4, async () => {
+    slide("Tempo", 120)
+    click("Play")
+    await wait(0.4)
+
+    // The page makes up 0.07 seconds of this, by which it sends its notes early.
+    stall(1.07)
+  })
+  assert.equal(transcribe(samples, 120, 0, 12), "C4:2 -:4 D4:1 E4:1 F4:2 G4:2")
+})

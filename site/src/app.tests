@@ -54,6 +54,19 @@ test "time runs clockwise from the top of the pool, and higher notes lie farther
   expect places == ["152", "-192"]
 }
 
+test "four bars go once around the pool too" {
+  tab = open_pond("C4:16 -:4 E4:8", "C4:1")
+  places = ["C", "E"].map(letter => tab.attribute(css(".pool text", text: letter), "x") else "")
+  expect places == ["152", "-192"] and tab.count(css(".pool .bar-line")) == 4
+}
+
+test "the grids shade just the bars that aren't played" {
+  (frog, shade) = each(("C4:8", "144 360"), ("C4:17", "384 120"))
+  tab = open_pond("C4:1", frog)
+  box = css(".editor.from-tadpole .unplayed")
+  expect ["x", "width"].map(name => tab.attribute(box, name) else "").join(" ") == shade
+}
+
 test "two silent tunes leave the pool empty" {
   tab = open_pond("", "")
   expect pool_notes(tab) == "no notes" and caption(tab) == "Tadpole stage 0 of 0"

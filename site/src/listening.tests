@@ -168,6 +168,15 @@ test "the swimmer is beside the note that's sounding" {
   expect tab.count(css(".pool .sounding")) == 0
 }
 
+test "the swimmer keeps up with the music in the last bar" {
+  tab = open_pond("C4:24 E4:8", "C4:1")
+  play_slowly(tab)
+  wait(6100ms)
+  expect tab.texts(css(".pool .sounding")) == ["E"]
+  tab.click("Pause")
+  expect tab.attribute(css(".swimmer"), "transform") == "rotate(270.0)"
+}
+
 test "either tune can be heard once, even while lingering" {
   tab = open_small_pond()
   tab.set_frame_rate(4)

@@ -67,6 +67,12 @@ test "the buttons put the changes in order, and the roughness follows" {
   expect verbs(tab) == "Remove Add Shift" and tab.is_visible("Roughness 241")
 }
 
+test "new tunes get the smooth order" {
+  tab = open_pond("C4:2 E4:1 -:3 G3:2", "C4:2 D4:2 E5:4")
+  tab.click("Swap")
+  expect verbs(tab) == "Remove Add Shift" and tab.is_visible("Roughness 241")
+}
+
 test "a shuffle keeps the same changes" {
   tab = open_tab("/")
   before = listed(tab)

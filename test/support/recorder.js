@@ -2,6 +2,12 @@
 
 function wait(seconds) { return new Promise(go => setTimeout(go, seconds * 1000)) }
 
+// Time passes with no timer run, as it does when the page is frozen.
+let stalledMs = 0
+const unstalledNow = performance.now.bind(performance)
+performance.now = () => unstalledNow() + stalledMs
+function stall(seconds) { stalledMs += seconds * 1000 }
+
 function control(label) {
   return [...document.querySelectorAll("button, input")]
     .find(element => (element.ariaLabel ?? element.textContent.trim()) === label)
