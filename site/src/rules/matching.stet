@@ -131,8 +131,6 @@ fn best_choices(leaving: [Note], arriving: [Note]) -> List<List<Choice>> {
   finished = Choice { kind: :shift, cost: 0 }
   var choices = List.filled(leaving.size + 1, List.filled(arriving.size + 1, finished))
   for left in reverse 0..leaving.size + 1 {
-    invariant is_filled_from(left, 0, choices, leaving, arriving)
-
     for arrived in reverse 0..arriving.size + 1 {
       invariant is_filled_from(left, arrived, choices, leaving, arriving)
 

@@ -22,6 +22,7 @@ pub fn following(changes: [Change], wish: [Change]) -> List<Change> {
 
   var ordered: List<Change> = changes
   for done in 0..changes.size {
+    // A safe wish is granted one place at a time.
     invariant if can_be_followed(wish, changes) {
       every at in 0..done { ordered[at] == wish[at] }
     }
@@ -41,15 +42,6 @@ proof fn next_wish_comes_first(ordered: [Change], wish: [Change], done: Int) {
   claim ordered[done..].has(wish[done]) and is_ready(wish[done], ordered[done..])
   claim every change in ordered[done..] {
     change == wish[done] or rank(wish[done], wish) < rank(change, wish)
-  }
-
-  prove every at in 0..done { ordered[at] != wish[done] }
-  prove every change in ordered[done..] {
-    every at in 0..done { wish[at] != change }
-  }
-
-  prove every change in ordered[done..] {
-    done <= rank(change, wish) < wish.size and wish[rank(change, wish)] == change
   }
 }
 

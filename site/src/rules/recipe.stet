@@ -51,7 +51,6 @@ fn write_order(changes: [Change], matched: [Change]) -> Text {
 
   places = changes.filter_map(change => matched.find(change))
   prove places.size == changes.size
-  prove every at, place in places { matched.get(place) == changes[at] }
   words = places.map(place => "{place}")
   proof notation.joined_words_come_apart(words)
   words.join(" ")

@@ -25,8 +25,6 @@ pub fn roughness(tune: Tune, lap_steps: LapSteps) -> Int {
   if notes.is_empty() { return lap_steps * lap_steps }
   var total = 0
   for at, note in notes {
-    invariant 0 <= total <= roughest_note * at
-
     next = notes[(at + 1) % notes.size]
     leap = next.pitch - note.pitch
     hole = (next.start - note.end()).floor_mod(lap_steps)
@@ -67,7 +65,6 @@ pub fn smooth_order(from: Tune, changes: [Change], lap_steps: LapSteps) -> List<
 
   var routes: List<Route> = [Route { done: [], remaining: changes, tune: from, cost: 0 }]
   for made in 0..changes.size {
-    invariant not routes.is_empty()
     invariant every route in routes { route.remaining.size == changes.size - made }
 
     routes = best_extensions(routes, lap_steps)
@@ -112,13 +109,11 @@ fn branches(routes: [Route], lap_steps: LapSteps) -> List<Branch> {
 
   var found = List<Branch>()
   for at, route in routes {
-    invariant at == 0 or not found.is_empty()
     invariant every branch in found { grows_from(branch, routes) }
 
     for tried, change in route.remaining {
       // There's always room for a route's first change.
       invariant (at == 0 and tried == 0) or not found.is_empty()
-      invariant every branch in found { grows_from(branch, routes) }
 
       tune = try_change(route.tune, change) else continue
       found.push(Branch { route: at, change, tune, cost: route.cost + roughness(tune, lap_steps) })

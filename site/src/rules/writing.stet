@@ -37,12 +37,12 @@ pub fn written_over(tune: Tune, note: Note) -> Tune {
   written.add(note)
   notes = tune.notes()
   for at, other in notes {
-    invariant every done in notes[..at] { done.overlaps(note) or written.has(done) }
     invariant every kept: Note {
       written.has(kept)
         == (kept == note or any done in notes[..at] { remains_of(kept, done, note) })
     }
 
+    // There's always room, since all that's been kept ends before the next old note.
     invariant every kept: Note {
       if written.has(kept) and kept != note { at > 0 and kept.end() <= notes[at - 1].end() }
     }
