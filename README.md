@@ -4,9 +4,10 @@ Write two tunes, and hear one grow into the other. A creature swims around a poo
 
 It's written in Stet, whose pages are experimental. This one has only been tried in Chromium.
 
-    stet run --watch    # serves it at http://127.0.0.1:8080
-    stet prove          # proves the rules
-    stet test           # runs the tests, which need Node 22.15 and Chromium
+    stet run --watch      # serves it at http://127.0.0.1:8080
+    stet prove            # proves the rules
+    stet test             # runs the tests, which need Node 22.15 and Chromium
+    stet test --scripts   # also listens to the built page
 
 ## Using it
 
@@ -25,33 +26,40 @@ These are **proved** for any two tunes and any order that the page allows. They'
 
 - The first and last stages are exactly the two tunes.
 - Neighboring stages differ by the one change that's listed between them, and by nothing else.
-- A note that's in both tunes, with the same pitch, start and length, is in every stage.
+- Each change is small. It adds or removes one note, or shifts one by at most a fifth (four white keys) in pitch, and two beats in start and in length.
+- A note that's in both tunes, with the same pitch, start and length, is in every stage. No stage has a note that's in neither.
 - No stage has two notes that sound at once, or a note of zero length.
 
-These are proved too:
+These are proved too. Each proof stops where the right-hand column begins.
 
-- Reordering leaves the two tunes as they were, and neither loses nor invents a change.
-- Smooth never raises the roughness figure.
-- A kept stage is exactly the new tadpole, and the frog stays as it was.
-- A note that's written is in the tune, and so are all the notes that it doesn't overlap.
+| Proved | Only tested |
+|-|-|
+| Working out, reordering and smoothing the stages always finishes, and never panics. Nor can any text that's read as a tune or an order make it | That the state, the views and the sound don't panic |
+| The series is short. No way of pairing the notes that differ into small shifts, without crossing, needs fewer changes | That the nearer note is matched when there's a tie |
+| Every note of every stage ends within the lap, which is the fewest whole bars that hold both tunes, and at least one | That the whole lap is played and drawn |
+| Reordering leaves the two tunes as they were, and neither loses nor invents a change. A safe order is followed exactly | Which order each button asks for, and what becomes of an unsafe one |
+| A change lands where it's dropped, and the rest keep their order, unless it would pass one that makes room for it or needs its room | Where it lands otherwise, and what it pushes along |
+| Smooth never raises the roughness figure | That the figure is the sum of the squares of each stage's leaps and silences, and that Smooth finds the least with up to six changes. With more, it may miss the very best order |
+| A kept stage is exactly the new tadpole, and the frog stays as it was | That the creature is saved, and that other tabs don't lose it |
+| A tune that's written as text reads back exactly. A saved or shared pair comes back with the same changes in the same order | That the text gets through the address and the browser's storage unchanged |
+| Writing a note gives that note and just what's left of the old ones. One that it overlaps keeps its part before the new note, or if it has none, its part after | Which note a key or a drag writes |
+| A drag leaves alone every note but the one that's held and those that it lands on. A click on a note erases just that note | Which cell and note are under the pointer |
 
-These are **only tested:**
+The rest is **only tested:**
 
-- Working out the stages finishes without a panic. The proofs are about what it returns.
-- The series is short. No way of pairing the other notes, without crossing, needs fewer changes. That's compared with a full search, on tunes of up to seven notes.
-- A shift is small: at most a fifth in pitch, and two beats in start and in length.
-- Roughness is the sum of the squares of each stage's leaps and silences. With up to six changes, Smooth finds the least. With more, it may miss the very best order.
-- A change lands where it's dropped, and a link or a reload brings back the same order.
 - The page draws, describes and plays the stage that it's at.
 - Each button, key and gesture hands the right tune, note or stage to the proved code.
+- Each note is sent to the speaker on time and for its length, and never before the speaker has been woken.
+- The sound has the right pitches, lengths and rests, doesn't clip, and stops at Pause. test/sound.mjs records the built page in Chromium, and writes down the notes from the samples. No test can say whether the voice is pleasant.
 
-The tests check which notes are sent to the speaker, and when. No test checks the sound that comes out.
+That a stage or a dragged row is within the list is **checked at run time,** wherever it isn't proved.
 
 ## The code
 
 | In site/src | What it has |
 |-|-|
 | rules/ | Plain functions and their claims. Start at growth.stet. matching.stet finds the changes, smoothing.stet proposes an order, order.stet keeps any order safe, and stages.stet carries it out |
+| rules/proofs/ | The longer lemmas |
 | state/ | The tunes with their history, the player, and the kept creatures |
 | sound/ | The Speaker port, and the synthesizer behind it |
 | views/ | The pool, the grids and the list |
