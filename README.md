@@ -34,7 +34,7 @@ These are proved too. Each proof stops where the right-hand column begins.
 
 | Proved | Only tested |
 |-|-|
-| Working out, reordering and smoothing the stages always finishes, and never panics. Nor can any text that's read as a tune or an order make it | That the state, the views and the sound don't panic |
+| Working out, reordering and smoothing the stages always finishes, and never panics. The same goes for reading any text as a tune or an order | That the state, the views and the sound don't panic |
 | The series is short. No way of pairing the notes that differ into small shifts, without crossing, needs fewer changes | That the nearer note is matched when there's a tie |
 | Every note of every stage ends within the lap, which is the fewest whole bars that hold both tunes, and at least one | That the whole lap is played and drawn |
 | Reordering leaves the two tunes as they were, and neither loses nor invents a change. A safe order is followed exactly | Which order each button asks for, and what becomes of an unsafe one |
