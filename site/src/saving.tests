@@ -1,7 +1,7 @@
 // Page tests of undoing, and of what's kept between visits.
-import test_tabs { css, open_tab }
+import test_tabs { BrowserTab, css, open_tab }
 import ./sound/speaker { Speaker }
-import ./visits { SilentSpeaker, caption, click_cell, open_pond, tunes }
+import ./visits { SilentSpeaker, caption, click_cell, open_pond, open_small_pond, tunes }
 
 with test_tabs, Speaker = SilentSpeaker {}
 
@@ -49,6 +49,39 @@ test "opening a friend's link doesn't lose one's own tunes" {
   expect tunes(tab) == "D4:1 > E4:1"
   if each(false, true) { tab.click("Undo") } else { tab.visit("/") }
   expect tunes(tab) == "C4:1 > G4:1"
+}
+
+// The link holds both tunes and their order.
+fn link_of(tab: BrowserTab) -> Text {
+  tab.click("Copy link")
+  tab.copied() else ""
+}
+
+// All that can be had back on a later visit, which has nothing to undo.
+fn recoverable() -> List<Text> {
+  tab = open_tab("/")
+  var links: List<Text> = [link_of(tab)]
+  for place in 1..=tab.count(css(".earlier")) {
+    tab.click("Earlier tunes {place}")
+    tab.click("Bring them back")
+    links.push(link_of(tab))
+  }
+
+  links
+}
+
+fn open_own_tunes() -> BrowserTab {
+  tab = open_pond("A4:2 G4:2", "G4:2 F4:2", order: "0 1")
+  tab.click("Start to end")
+  expect tab.stored(:local, "pond") is not none
+  tab
+}
+
+test "reordering a friend's tunes in another tab doesn't lose one's own" {
+  own = link_of(open_own_tunes())
+  visitor = open_small_pond()
+  visitor.click("Start to end")
+  expect recoverable() == [link_of(visitor), own]
 }
 
 test "another tab's work is shown, and can't be undone from this one" {
