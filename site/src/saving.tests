@@ -1,7 +1,9 @@
 // Page tests of undoing, and of what's kept between visits.
 import test_tabs { BrowserTab, css, open_tab }
 import ./sound/speaker { Speaker }
-import ./visits { SilentSpeaker, caption, click_cell, open_pond, open_small_pond, tunes }
+import ./visits {
+  SilentSpeaker, caption, click_cell, grid_named, open_pond, open_small_pond, tunes,
+}
 
 with test_tabs, Speaker = SilentSpeaker {}
 
@@ -82,6 +84,43 @@ test "reordering a friend's tunes in another tab doesn't lose one's own" {
   visitor = open_small_pond()
   visitor.click("Start to end")
   expect recoverable() == [link_of(visitor), own]
+}
+
+type Move = compose | open_link | open_broken_link | swap | undo | redo | reload
+type Moves = List<Move> where it.size <= 8
+
+// One tab composes while a second roams. The second only changes tunes that aren't the composer's,
+// so nobody ever asks for those to be replaced.
+fn expect_own_tunes_to_outlast(moves: [Move]) {
+  (home, visitor) = (open_own_tunes(), open_small_pond())
+  var own = link_of(home)
+  for move in moves {
+    match move {
+      :compose => {
+        home.press_in(grid_named("Frog tune"), "e")
+        own = link_of(home)
+      }
+      :open_link => visitor.visit("/?tadpole=B4:1&frog=D5:1")
+      :open_broken_link => visitor.visit("/?tadpole=croak")
+      :swap => if link_of(visitor) != own { visitor.click("Swap") }
+      :undo => visitor.press("ctrl+z")
+      :redo => visitor.press("ctrl+shift+z")
+      :reload => visitor.reload()
+    }
+  }
+
+  expect recoverable().has(own)
+}
+
+test "whatever is done with a link, one's own tunes and order can be had back" (moves: Moves) {
+  set_time_limit(120s)
+  expect_own_tunes_to_outlast(moves)
+}
+
+test "one's own tunes outlast a link that's redone, left open or broken" {
+  set_time_limit(120s)
+  moves = each<List<Move>>([:undo, :redo], [:compose, :swap], [:open_broken_link, :compose, :swap])
+  expect_own_tunes_to_outlast(moves)
 }
 
 test "another tab's work is shown, and can't be undone from this one" {
