@@ -16,7 +16,7 @@ It's written in Stet, whose pages are experimental. This one has only been tried
 - **Linger** repeats the stage that you're at. The slider and the list go to any other.
 - **Reorder the changes** by dragging them, or with Smooth, Start to end and Shuffle. If one change makes room for another, it stays ahead of it.
 - **Keep as the new tadpole** starts from the current stage. It also saves that creature under the pool, to use as either tune later.
-- **Copy link** shares both tunes and the order. The browser remembers them too.
+- **Copy link** shares both tunes and the order. The browser remembers them too. Opening a link saves nothing. Once you change its tunes they become yours, and the ones that you had before wait under the pool as **Earlier tunes**.
 
 Changing a tune works out the changes and their order afresh, and Undo takes that back. Press `?` for the keys.
 
@@ -48,6 +48,7 @@ These are proved too. Each proof stops where the right-hand column begins.
 The rest is **only tested:**
 
 - The page draws, describes and plays the stage that it's at.
+- Nothing that's done with a link loses your own tunes or their order.
 - Each button, key and gesture hands the right tune, note or stage to the proved code.
 - Each note is sent to the speaker on time and for its length, and never before the speaker has been woken.
 - The sound has the right pitches, lengths and rests, doesn't clip, and stops at Pause. test/sound.mjs records the built page in Chromium, and writes down the notes from the samples. No test can say whether the voice is pleasant.
@@ -60,7 +61,7 @@ That a stage or a dragged row is within the list is **checked at run time,** whe
 |-|-|
 | rules/ | Plain functions and their claims. Start at growth.stet. matching.stet finds the changes, smoothing.stet proposes an order, order.stet keeps any order safe, and stages.stet carries it out |
 | rules/proofs/ | The longer lemmas |
-| state/ | The tunes with their history, the player, and the kept creatures |
+| state/ | The tunes with their history, the player, the kept creatures, and the earlier tunes |
 | sound/ | The Speaker port, and the synthesizer behind it |
 | views/ | The pool, the grids and the list |
 | *.tests | Page tests |

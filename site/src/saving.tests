@@ -1,4 +1,5 @@
 // Page tests of undoing, and of what's kept between visits.
+import random
 import test_tabs { BrowserTab, css, open_tab }
 import ./sound/speaker { Speaker }
 import ./visits {
@@ -83,22 +84,25 @@ test "reordering a friend's tunes in another tab doesn't lose one's own" {
   own = link_of(open_own_tunes())
   visitor = open_small_pond()
   visitor.click("Start to end")
-  expect recoverable() == [link_of(visitor), own]
+  changed = link_of(visitor)
+  expect recoverable() == [changed, own]
 }
 
 type Move = compose | open_link | open_broken_link | swap | undo | redo | reload
-type Moves = List<Move> where it.size <= 8
+
+fn stored(tab: BrowserTab, key: Str) -> Text { tab.stored(:local, key) else "" }
 
 // One tab composes while a second roams. The second only changes tunes that aren't the composer's,
 // so nobody ever asks for those to be replaced.
 fn expect_own_tunes_to_outlast(moves: [Move]) {
   (home, visitor) = (open_own_tunes(), open_small_pond())
-  var own = link_of(home)
+  var own = link_of(home), own_text = stored(home, "pond")
   for move in moves {
     match move {
       :compose => {
         home.press_in(grid_named("Frog tune"), "e")
         own = link_of(home)
+        own_text = stored(home, "pond")
       }
       :open_link => visitor.visit("/?tadpole=B4:1&frog=D5:1")
       :open_broken_link => visitor.visit("/?tadpole=croak")
@@ -107,20 +111,68 @@ fn expect_own_tunes_to_outlast(moves: [Move]) {
       :redo => visitor.press("ctrl+shift+z")
       :reload => visitor.reload()
     }
+
+    expect ["pond", "earlier"].any(key => stored(visitor, key).contains(own_text))
   }
 
   expect recoverable().has(own)
 }
 
-test "whatever is done with a link, one's own tunes and order can be had back" (moves: Moves) {
+test "whatever is done with a link, one's own tunes and order can be had back" {
   set_time_limit(120s)
-  expect_own_tunes_to_outlast(moves)
+  var dice = random.new(each(1, 2, 3))
+  expect_own_tunes_to_outlast(List.filled_by(30, _ => Move.all[dice.below(Move.all.size)]))
 }
 
 test "one's own tunes outlast a link that's redone, left open or broken" {
   set_time_limit(120s)
   moves = each<List<Move>>([:undo, :redo], [:compose, :swap], [:open_broken_link, :compose, :swap])
   expect_own_tunes_to_outlast(moves)
+}
+
+test "nothing is set aside by changing one's own tunes, or a link's when there are none" {
+  tab = open_small_pond()
+  for button in ["Undo", "Redo", "Swap", "Undo", "Redo", "Start to end"] { tab.click(button) }
+
+  tab.reload()
+  tab.click("Swap")
+  expect tab.count(css(".earlier")) == 0
+}
+
+test "tunes that are set aside are announced, and can be let go and caught again" {
+  own = link_of(open_own_tunes())
+  tab = open_small_pond()
+  tab.click("Swap")
+  expect tab.is_visible("The tunes that you had before are kept under the pool.")
+  tab.click("Earlier tunes 1")
+  tab.click("Let them go")
+  expect tab.count(css(".earlier")) == 0
+  tab.click("Catch them")
+  changed = link_of(tab)
+  expect recoverable() == [changed, own]
+}
+
+test "tunes that another tab saves at the same moment aren't lost" {
+  tab = if each(false, true) { open_own_tunes() } else { open_small_pond() }
+  tab.store(:local, "pond", `{"tadpole": "C4:1", "frog": "D4:1", "order": "0"}`, is_heard: false)
+  tab.click("Swap")
+  links = recoverable()
+  expect links.last()?.ends_with("?tadpole=C4:1&frog=D4:1&order=0") == true
+}
+
+test "with no room to set one's own tunes aside, a link's aren't saved until there is" {
+  own = link_of(open_own_tunes())
+  tab = open_small_pond()
+  tab.set_storage_full(true)
+  tab.click("Swap")
+  tab.set_storage_full(false)
+  if each(false, true) {
+    expect recoverable() == [own]
+  } else {
+    tab.click("Swap")
+    changed = link_of(tab)
+    expect recoverable() == [changed, own]
+  }
 }
 
 test "another tab's work is shown, and can't be undone from this one" {

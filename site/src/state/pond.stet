@@ -8,13 +8,15 @@ import ../rules/growth { Growth }
 import ../rules/recipe { Recipe }
 import ../rules/songbook { Song }
 import ../rules/tune { Tune }
+import ./earlier
 
 pub table Role | title: Str | maturity: F64 {
   tadpole      | "Tadpole"  | 0.0
   frog         | "Frog"     | 1.0
 }
 
-data Pond { growth: Growth, stage: Int = 0 } where 0 <= stage <= growth.last_stage()
+// A pond is linked if it's just as a link gave it.
+data Pond { growth: Growth, stage: Int = 0, is_linked: Bool = false } where 0 <= stage <= growth.last_stage()
 
 const first_recipe = Recipe { tadpole: Song.twinkle.score, frog: Song.ode_to_joy.score }
 
@@ -55,6 +57,8 @@ fn regrow(tadpole: Tune, frog: Tune) {
 
 pub fn start_from_here() { commit(Pond { growth: @growth.from_stage(@stage) }) }
 
+pub fn bring_back(regrown: Growth) { commit(Pond { growth: regrown }) }
+
 fn reorder(reordered: Growth) { commit(Pond { growth: reordered, stage: @stage }) }
 
 pub fn order_smoothly() { reorder(@growth.smoothed()) }
@@ -78,28 +82,44 @@ pub fn move_change(from: Int, to: Int) -> Bool {
 
 fn commit(next: Pond) {
   if next.growth == @growth { return }
+  changed = @growth
   @history.record(@pond)
   @pond = next
-  save()
+  save(changed)
 }
 
 pub fn undo_last() {
-  if @history.undo(edit @pond) { save() }
+  changed = @growth
+  if @history.undo(edit @pond) { save(changed) }
 }
 
+// Going forward to a link's tunes only opens it again, which is no change to one's own.
 pub fn redo_last() {
-  if @history.redo(edit @pond) { save() }
+  changed = @growth
+  if @history.redo(edit @pond) { save(if @pond.is_linked { none } else { changed }) }
 }
 
-// A link's tunes come out of the address once they're changed, or a reload would bring them back.
-fn save() {
+// A save may only replace the growth that the person has just changed. If another is saved, as when
+// the change was to a link's tunes, that one is set aside first.
+fn save(changed: Growth?) {
+  // Another tab may have saved this very moment. If this one follows it, the change is dropped.
+  @saved.read_again()
+  if @saved.found is some(recipe) and recipe.grow() is some(other) {
+    if other != changed and other != @growth and other != first_growth() {
+      if not earlier.set_aside(recipe) { return }
+      toasts.show("The tunes that you had before are kept under the pool.")
+    }
+  }
+
   @saved.set(Recipe.for_growth(@growth))
+
+  // A link's tunes come out of the address, or a reload would bring them back.
   if is_from_link() { router.replace("?") }
 }
 
-fn saved_pond() -> Pond {
-  Pond { growth: @saved.value.grow() else first_recipe.grow() else panic("every score is a tune") }
-}
+fn first_growth() -> Growth { first_recipe.grow() else panic("every score is a tune") }
+
+fn saved_pond() -> Pond { Pond { growth: @saved.value.grow() else first_growth() } }
 
 // The history is cleared so that Undo can't erase the other tab's work.
 fn follow_other_tab() {
@@ -114,7 +134,7 @@ task open_link {
   if not is_from_link() { return }
   if linked_recipe()?.grow() is some(linked) {
     @history.record(@pond)
-    @pond = Pond { growth: linked }
+    @pond = Pond { growth: linked, is_linked: true }
   } else {
     toasts.show("The tunes in that link couldn't be read.", kind: :error)
   }

@@ -1,9 +1,11 @@
-// The button that keeps a creature, and those that have been kept.
+// The button that keeps a creature, those that have been kept, and any tunes that were set aside.
 import icons { Icon }
 import widgets/menus
 import widgets/toasts
 import ../rules/notation
+import ../rules/recipe { Recipe }
 import ../rules/words
+import ../state/earlier
 import ../state/jar { Kept }
 import ../state/pond { Role }
 import ./creature { Creature }
@@ -21,12 +23,20 @@ action let_go(creature: Kept) {
   if await toasts.show_with_button("It swam away.", "Catch it") { jar.put_in(creature) }
 }
 
+action let_tunes_go(recipe: Recipe) {
+  overlap if running
+
+  earlier.let_go(recipe)
+  if await toasts.show_with_button("They swam away.", "Catch them") { earlier.set_aside(recipe) }
+}
+
 pub view Shelf() {
   <div class="shelf" role="group" aria-label="Kept creatures" tabindex="-1">
     <button class="keep" disabled={pond.stage == 0} on.click={keep()}>
       <Icon name={icons.sprout}/>"Keep as the new tadpole"
     </button>
     for creature in jar.creatures { <KeptCreature creature={creature}/> }
+    for at, recipe in earlier.recipes key recipe { <EarlierTunes recipe={recipe} number={at + 1}/> }
   </div>
 }
 
@@ -45,5 +55,24 @@ view KeptCreature(creature: Kept) {
       <menus.MenuItem on.click={pond.set_tune(role, tune)}>"Use as the {role.name}"</menus.MenuItem>
     }
     <menus.MenuItem on.click={let_go(creature)}>"Let it go"</menus.MenuItem>
+  </menus.Menu>
+}
+
+view EarlierTunes(recipe: Recipe, number: Int) {
+  live regrown = recipe.grow()
+
+  growth = @regrown else return
+
+  <menus.Menu
+    class="earlier"
+    data-tip="From {words.pitches(growth.tadpole)} to {words.pitches(growth.frog)}"
+  >
+    view label() {
+      "Earlier tunes {number}"
+      <Thumbnail tune={growth.tadpole}/>
+      <Thumbnail tune={growth.frog}/>
+    }
+    <menus.MenuItem on.click={pond.bring_back(growth)}>"Bring them back"</menus.MenuItem>
+    <menus.MenuItem on.click={let_tunes_go(recipe)}>"Let them go"</menus.MenuItem>
   </menus.Menu>
 }
