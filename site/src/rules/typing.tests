@@ -32,3 +32,11 @@ test "Backspace takes back a note, and Delete erases the one at the cursor" {
 test "on a rest, there's nothing to erase or reshape" {
   expect typed("-:2 G4:2", each("Delete", "Backspace", "+ArrowRight", "+ArrowUp")) == "-:2 G4:2"
 }
+
+test "Backspace takes back a note that was typed on the grid's last step" {
+  expect typed("-:29 G4:2", "ArrowRight ".repeat(31) + "c Backspace") == "-:29 G4:2"
+}
+
+test "a letter that there's no room for leaves the last note whole" {
+  expect typed("", "c ".repeat(16) + "d") == "C4:2 ".repeat(16).trim()
+}
