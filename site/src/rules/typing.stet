@@ -77,6 +77,19 @@ fn Draft.erase(edit self, steps_back: Int) {
 }
 
 fn Draft.write_beat(edit self, pitch: Pitch) {
+  // The cursor ends up just past the new note, so that Backspace takes back that note and no other.
+  claim old @cursor.step == step_count or any note: Note {
+    @tune.has(note)
+      and note.pitch == pitch
+      and note.start == old @cursor.step
+      and note.end() == @cursor.step
+  }
+
+  // A letter harms no note that's behind the cursor, such as those that have just been typed.
+  claim every note: Note {
+    if (old @tune).has(note) and note.end() <= old @cursor.step { @tune.has(note) }
+  }
+
   length = min(steps_per_beat, step_count - @cursor.step)
   @tune = written_over(@tune, Note { start: @cursor.step, length, pitch })
   @move_cursor(length, pitch - @cursor.pitch)

@@ -40,3 +40,11 @@ test "Backspace takes back a note that was typed on the grid's last step" {
 test "a letter that there's no room for leaves the last note whole" {
   expect typed("", "c ".repeat(16) + "d") == "C4:2 ".repeat(16).trim()
 }
+
+test "from any step, Backspace takes back the last letter that there was room for" {
+  (start, letters) = (each(0..step_count), each(1..=17))
+  keys = "ArrowRight ".repeat(start)
+  written = min(letters, (step_count - start).ceil_div(2))
+  expect typed("", keys + "c ".repeat(letters) + "Backspace")
+    == typed("", keys + "c ".repeat(written - 1))
+}
