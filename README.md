@@ -43,6 +43,7 @@ These are proved too. Each proof stops where the right-hand column begins.
 | A kept stage is exactly the new tadpole, and the frog stays as it was | That the creature is saved, and that other tabs don't lose it |
 | A tune that's written as text reads back exactly. A saved or shared pair comes back with the same changes in the same order | That the text gets through the address and the browser's storage unchanged |
 | Writing a note gives that note and just what's left of the old ones. One that it overlaps keeps its part before the new note, or if it has none, its part after | Which note a key or a drag writes |
+| A letter harms no note behind the cursor, and leaves the cursor just past its own, so Backspace takes back that note alone | Which key does which, and the pitch that a letter stands for |
 | A drag leaves alone every note but the one that's held and those that it lands on. A click on a note erases just that note | Which cell and note are under the pointer |
 
 The rest is **only tested:**

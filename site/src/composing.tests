@@ -101,6 +101,17 @@ test "a tune can be typed, and each new note is heard" {
   expect tunes(tab) == " > E4:2 -:1 G4:2" and heard() == "E4 D4 G4"
 }
 
+test "the cursor waits at the edge of a full grid" {
+  tab = open_pond("", "")
+  tab.focus(grid_named("Frog tune"))
+  cursor = css(".from-frog .cursor")
+  for _ in 0..17 { tab.press("c") }
+
+  expect ["x", "width"].map(name => tab.attribute(cursor, name) else "") == ["502", "1"]
+  tab.press("backspace")
+  expect ["x", "width"].map(name => tab.attribute(cursor, name) else "") == ["475", "13"]
+}
+
 test "a finger that scrolls a grid writes nothing" {
   tab = open_pond("", "")
   tab.resize(390, 1200)

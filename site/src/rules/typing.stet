@@ -1,10 +1,17 @@
 // What the keys do to a tune and to the cursor on its grid.
 import ./notation { pitch_letter }
-import ./note { Note, Pitch, pitch_count, step_count, steps_per_beat }
+import ./note { Note, Pitch, Step, pitch_count, step_count, steps_per_beat }
 import ./tune { Tune }
 import ./writing { Cell, replaced, written_over }
 
-pub data Draft { tune: Tune, cursor: Cell }
+// The cursor is on a cell, or else just past the last step, once that has been typed on.
+pub data Cursor { step: Int, pitch: Pitch } where 0 <= step <= step_count
+
+pub fn Cursor.on(note: Note) -> Cursor { Cursor { step: note.start, pitch: note.pitch } }
+
+pub fn Cursor.cell(self) -> Cell? { Cell { step: try Step.of(@step), pitch: @pitch } }
+
+pub data Draft { tune: Tune, cursor: Cursor }
 
 // Returns false if the key means nothing on a grid.
 pub fn Draft.press(edit self, key: Str, shift: Bool) -> Bool {
@@ -42,8 +49,9 @@ fn nearest_pitch(letter: Str, near: Pitch) -> Pitch? {
   named.min_by(pitch => (pitch - near).abs())
 }
 
+// This never takes the cursor past the last step, though it may leave it there.
 fn Draft.move_cursor(edit self, across: Int, up: Int) {
-  @cursor.step = (@cursor.step + across).clamp(0, step_count - 1)
+  @cursor.step = (@cursor.step + across).clamp(0, max(@cursor.step, step_count - 1))
   @cursor.pitch = (@cursor.pitch + up).clamp(0, pitch_count - 1)
 }
 
@@ -52,14 +60,15 @@ fn Draft.reshape(edit self, longer: Int, higher: Int) {
   note = @tune.note_at(@cursor.step) else return
   reshaped = Note.on_grid(note.start, note.length + longer, note.pitch + higher) else return
   @tune = replaced(@tune, note, reshaped)
-  @cursor = Cell { step: reshaped.start, pitch: reshaped.pitch }
+  @cursor = Cursor.on(reshaped)
 }
 
 fn Draft.toggle(edit self) {
-  if writing.note_in(@tune, @cursor) is some(note) {
+  cell = @cursor.cell() else return
+  if writing.note_in(@tune, cell) is some(note) {
     @tune.remove(note)
   } else {
-    @tune = written_over(@tune, Note { start: @cursor.step, length: 1, pitch: @cursor.pitch })
+    @tune = written_over(@tune, Note { start: cell.step, length: 1, pitch: cell.pitch })
   }
 }
 
@@ -90,7 +99,8 @@ fn Draft.write_beat(edit self, pitch: Pitch) {
     if (old @tune).has(note) and note.end() <= old @cursor.step { @tune.has(note) }
   }
 
-  length = min(steps_per_beat, step_count - @cursor.step)
-  @tune = written_over(@tune, Note { start: @cursor.step, length, pitch })
-  @move_cursor(length, pitch - @cursor.pitch)
+  start = @cursor.cell()?.step else return
+  written = Note { start, length: min(steps_per_beat, step_count - start), pitch }
+  @tune = written_over(@tune, written)
+  @cursor = Cursor { step: written.end(), pitch }
 }

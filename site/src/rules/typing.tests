@@ -2,7 +2,7 @@ import ./samples { tune_of }
 
 // Starts at middle C on the first step. A + before a key holds Shift.
 fn typed(tune: Str, keys: Str) -> Text {
-  var draft = Draft { tune: tune_of(tune), cursor: Cell { step: 0, pitch: 3 } }
+  var draft = Draft { tune: tune_of(tune), cursor: Cursor { step: 0, pitch: 3 } }
   for key in keys.words() {
     _ = draft.press(key.strip_prefix("+") else key, key.starts_with("+"))
   }
@@ -47,4 +47,11 @@ test "from any step, Backspace takes back the last letter that there was room fo
   written = min(letters, (step_count - start).ceil_div(2))
   expect typed("", keys + "c ".repeat(letters) + "Backspace")
     == typed("", keys + "c ".repeat(written - 1))
+}
+
+test "past the last step there's nothing to edit, and only Left leads back" {
+  (full, tune) = ("c ".repeat(16), "C4:2 ".repeat(16).trim())
+  key = each("Enter", "Delete", "+ArrowUp", "ArrowRight d", "ArrowUp d")
+  expect typed("", full + key) == tune
+  expect typed("", "{full}{key} ArrowLeft Delete") == "C4:2 ".repeat(15).trim()
 }

@@ -1,10 +1,10 @@
 // The grid on which a tune is written with the pointer or the keys.
 import ../rules/note { Note }
-import ../rules/typing { Draft }
-import ../rules/writing { Cell, Gesture, Grip, note_in }
+import ../rules/typing { Cursor, Draft }
+import ../rules/writing { Gesture, Grip, note_in }
 import ../state/player
 import ../state/pond { Role }
-import ./sheet { Handle, NoteBox, Paper, Spot, WrittenNote }
+import ./sheet { CursorBox, Handle, NoteBox, Paper, Spot, WrittenNote }
 
 // The pointer's id keeps a second finger from taking over the first one's gesture.
 data Press { pointer: Int, gesture: Gesture }
@@ -13,7 +13,7 @@ const middle_c = 3
 
 pub view Grid(role: Role) {
   var press: Press? = none
-  var cursor = Cell { step: 0, pitch: middle_c }
+  var cursor = Cursor { step: 0, pitch: middle_c }
 
   live tune = pond.tune_of(role)
   live shown = @press?.gesture.preview(@tune) else @tune
@@ -43,7 +43,7 @@ pub view Grid(role: Role) {
     if pointer != event.id { return }
     if event.touch { player.audition(gesture.note().pitch, role) }
     pond.set_tune(role, gesture.finish(@tune))
-    @cursor = Cell { step: gesture.note().start, pitch: gesture.note().pitch }
+    @cursor = Cursor.on(gesture.note())
     @press = none
   }
 
@@ -84,7 +84,7 @@ pub view Grid(role: Role) {
     for note in @shown.notes() key note {
       <WrittenNote class="written" class.from-both={@other_tune.has(note)} note={note}/>
     }
-    <NoteBox class="cursor" note={Note { start: @cursor.step, length: 1, pitch: @cursor.pitch }}/>
+    <CursorBox class="cursor" cursor={@cursor}/>
     // These stay put during a drag, since a touch is lost if the element that it began on goes.
     for note in @tune.notes() key note { <Handle note={note}/> }
   </svg>

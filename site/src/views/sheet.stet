@@ -1,6 +1,7 @@
 // The paper that a tune is written on, and where things go on it.
 import ../rules/notation { pitch_letter, pitch_name }
 import ../rules/note { Note, pitch_count, step_count, steps_per_bar, steps_per_beat }
+import ../rules/typing { Cursor }
 import ../rules/writing { Cell }
 
 const margin = 24
@@ -57,6 +58,20 @@ pub view NoteBox(note: Note, ...rect) {
     x={left_of(note.start) + 1}
     y={top_of(note.pitch) + 1}
     width={note.length * step_width - 2}
+    height={row_height - 3}
+    rx="5"
+    ...
+  />
+}
+
+// Past the last step there's no cell to outline, so the cursor is a bar at the sheet's edge.
+pub view CursorBox(cursor: Cursor, ...rect) {
+  is_past_end = cursor.step == step_count
+
+  <rect
+    x={if is_past_end { width - 2 } else { left_of(cursor.step) + 1 }}
+    y={top_of(cursor.pitch) + 1}
+    width={if is_past_end { 1 } else { step_width - 2 }}
     height={row_height - 3}
     rx="5"
     ...
