@@ -36,7 +36,7 @@ pub view Shelf() {
       <Icon name={icons.sprout}/>"Keep as the new tadpole"
     </button>
     for creature in jar.creatures { <KeptCreature creature={creature}/> }
-    for at, recipe in earlier.recipes key recipe { <EarlierTunes recipe={recipe} number={at + 1}/> }
+    for at, recipe in earlier.recipes key recipe { <EarlierTunes recipe={recipe} title="Earlier tunes {at + 1}"/> }
   </div>
 }
 
@@ -58,7 +58,7 @@ view KeptCreature(creature: Kept) {
   </menus.Menu>
 }
 
-view EarlierTunes(recipe: Recipe, number: Int) {
+view EarlierTunes(recipe: Recipe, title: Str) {
   live regrown = recipe.grow()
 
   growth = @regrown else return
@@ -68,7 +68,7 @@ view EarlierTunes(recipe: Recipe, number: Int) {
     data-tip="From {words.pitches(growth.tadpole)} to {words.pitches(growth.frog)}"
   >
     view label() {
-      "Earlier tunes {number}"
+      {title}
       <Thumbnail tune={growth.tadpole}/>
       <Thumbnail tune={growth.frog}/>
     }
