@@ -112,6 +112,16 @@ test "the cursor waits at the edge of a full grid" {
   expect ["x", "width"].map(name => tab.attribute(cursor, name) else "") == ["475", "13"]
 }
 
+test "in a narrow window, typing brings the later bars into view" {
+  tab = open_pond("", "")
+  tab.resize(480, 800)
+  tab.focus(grid_named("Frog tune"))
+  for _ in 0..14 { tab.press("c") }
+
+  frame = tab.bounding_box(css(".from-frog .scroller"))
+  expect tab.bounding_box(css(".from-frog .cursor")).overlaps(frame)
+}
+
 test "a finger that scrolls a grid writes nothing" {
   tab = open_pond("", "")
   tab.resize(390, 1200)
