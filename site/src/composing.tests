@@ -122,6 +122,24 @@ test "in a narrow window, typing brings the later bars into view" {
   expect tab.bounding_box(css(".from-frog .cursor")).overlaps(frame)
 }
 
+test "the cursor can be seen after every key, in a window of any shape" {
+  set_time_limit(120s)
+  (width, height) = each((320, 600), (480, 240), (900, 300))
+  role = each("tadpole", "frog")
+  tab = open_pond("", "")
+  tab.resize(width, height)
+  tab.focus(css(".from-{role} .grid"))
+  for (key, presses) in [("up", 9), ("e", 16), ("down", 12), ("backspace", 8), ("left", 16)] {
+    for _ in 0..presses {
+      tab.press(key)
+      frame = tab.bounding_box(css(".from-{role} .scroller"))
+      cursor = tab.bounding_box(css(".from-{role} .cursor"))
+      expect frame.x <= cursor.x + cursor.width / 2.0 <= frame.x + frame.width
+      expect 0.0 <= cursor.y + cursor.height / 2.0 <= F64(height)
+    }
+  }
+}
+
 test "a finger that scrolls a grid writes nothing" {
   tab = open_pond("", "")
   tab.resize(390, 1200)
