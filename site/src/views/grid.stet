@@ -58,6 +58,9 @@ pub view Grid(role: Role) {
 
     @cursor = draft.cursor
     pond.set_tune(role, draft.tune)
+
+    // The grid has taken the keys that would scroll it, so it follows the cursor.
+    Window.scroll_into_view("cursor-{role.name}")
   }
 
   <svg
@@ -84,7 +87,7 @@ pub view Grid(role: Role) {
     for note in @shown.notes() key note {
       <WrittenNote class="written" class.from-both={@other_tune.has(note)} note={note}/>
     }
-    <CursorBox class="cursor" cursor={@cursor}/>
+    <CursorBox id="cursor-{role.name}" class="cursor" cursor={@cursor}/>
     // These stay put during a drag, since a touch is lost if the element that it began on goes.
     for note in @tune.notes() key note { <Handle note={note}/> }
   </svg>
