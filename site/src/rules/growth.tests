@@ -2,6 +2,7 @@ import random
 import ./notation
 import ./note { step_count }
 import ./samples { note_of, random_tune, tune_of }
+import ./songbook { Song }
 
 fn growth_of(tadpole: Str, frog: Str) -> Growth { Growth(tune_of(tadpole), tune_of(frog)) }
 
@@ -95,4 +96,9 @@ test "a stage that's kept is no farther from the frog than it was" (seed: u32, o
   kept = growth.from_stage(stage)
   expect_rules(kept, growth.stages[stage], growth.frog)
   expect kept.changes.size <= growth.changes.size - stage
+}
+
+test "a kept stage whose notes are matched another way still gets a smooth order" {
+  kept = Growth(Song.ode_to_joy.tune(), Song.korobeiniki.tune()).smoothed().from_stage(7)
+  expect kept.roughness() == kept.smoothed().roughness()
 }
