@@ -16,7 +16,8 @@ pub table Role | title: Str | maturity: F64 {
 }
 
 // A pond is linked if it's just as a link gave it.
-data Pond { growth: Growth, stage: Int = 0, is_linked: Bool = false } where 0 <= stage <= growth.last_stage()
+data Pond { growth: Growth, stage: Int = 0, is_linked: Bool = false }
+  where 0 <= stage <= growth.last_stage()
 
 const first_recipe = Recipe { tadpole: Song.twinkle.score, frog: Song.ode_to_joy.score }
 
@@ -96,7 +97,9 @@ pub fn undo_last() {
 // Going forward to a link's tunes only opens it again, which is no change to one's own.
 pub fn redo_last() {
   changed = @growth
-  if @history.redo(edit @pond) { save(if @pond.is_linked { none } else { changed }) }
+  if @history.redo(edit @pond) {
+    save(if @pond.is_linked { none } else { changed })
+  }
 }
 
 // A save may only replace the growth that the person has just changed. If another is saved, as when

@@ -36,7 +36,9 @@ pub view Shelf() {
       <Icon name={icons.sprout}/>"Keep as the new tadpole"
     </button>
     for creature in jar.creatures { <KeptCreature creature={creature}/> }
-    for at, recipe in earlier.recipes key recipe { <EarlierTunes recipe={recipe} title="Earlier tunes {at + 1}"/> }
+    for at, recipe in earlier.recipes key recipe {
+      <EarlierTunes recipe={recipe} title="Earlier tunes {at + 1}"/>
+    }
   </div>
 }
 
