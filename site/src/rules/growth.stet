@@ -89,6 +89,14 @@ pub fn Growth.smoothed(self) -> Growth {
 pub fn Growth.from_stage(self, stage: Int) -> Growth {
   require 0 <= stage <= @last_stage()
   claim result.tadpole == @stages[stage] and result.frog == @frog
+
+  // The listener gets the rest of the list as it stood, or else what two new tunes would get.
+  claim if are_same_changes(@changes[stage..], Growth(@stages[stage], @frog).changes) {
+    result.changes == @changes[stage..]
+  } else {
+    result == Growth(@stages[stage], @frog).smoothed()
+  }
+
   claim never panics
   claim terminates
 
