@@ -15,7 +15,7 @@ It's written in Stet, whose pages are experimental. This one has only been tried
 - **Write your own tunes** on the two grids, by drawing or by typing the letters A to G, or take them from the songbook. A tune has up to four bars in half beats, on the white keys from G3 to E5. A note that's written over others cuts them back.
 - **Linger** repeats the stage that you're at. The slider and the list go to any other.
 - **Reorder the changes** by dragging them, or with Smooth, Start to end and Shuffle. If one change makes room for another, it stays ahead of it.
-- **Keep as the new tadpole** starts from the current stage. It also saves that creature under the pool, to use as either tune later.
+- **Keep as the new tadpole** starts from the current stage. The changes that are left keep their order, unless its notes now match the frog's another way, and then they're smoothed afresh. It also saves that creature under the pool, to use as either tune later.
 - **Copy link** shares both tunes and the order. The browser remembers them too. Opening a link saves nothing. Once you change its tunes they become yours, and the ones that you had before wait under the pool as **Earlier tunes**.
 
 Changing a tune works out the changes and their order afresh, and Undo takes that back. Press `?` for the keys.
@@ -40,7 +40,7 @@ These are proved too. Each proof stops where the right-hand column begins.
 | Reordering leaves the two tunes as they were, and neither loses nor invents a change. A safe order is followed exactly | Which order each button asks for, and what becomes of an unsafe one |
 | A change lands where it's dropped, and the rest keep their order, unless it would pass one that makes room for it or needs its room | Where it lands otherwise, and what it pushes along |
 | Smooth never raises the roughness figure | That the figure is the sum of the squares of each stage's leaps and silences, and that Smooth finds the least with up to six changes. With more, it may miss the very best order |
-| A kept stage is exactly the new tadpole, and the frog stays as it was | That the creature is saved, and that other tabs don't lose it |
+| A kept stage is exactly the new tadpole, and the frog stays as it was. If the same changes are left, they keep their order, and otherwise they're smoothed | That the creature is saved, and that other tabs don't lose it |
 | A tune that's written as text reads back exactly. A saved or shared pair comes back with the same changes in the same order | That the text gets through the address and the browser's storage unchanged |
 | Writing a note gives that note and just what's left of the old ones. One that it overlaps keeps its part before the new note, or if it has none, its part after | Which note a key or a drag writes |
 | A letter harms no note behind the cursor, and leaves the cursor just past its own, so Backspace takes back that note alone | Which key does which, and the pitch that a letter stands for |

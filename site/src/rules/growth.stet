@@ -84,8 +84,8 @@ pub fn Growth.smoothed(self) -> Growth {
   if found.roughness() < @roughness() { found } else { self }
 }
 
-// Makes a stage the new tadpole. Its notes are matched with the frog's afresh, and the changes that
-// are still called for keep their order, as far as that's safe.
+// Makes a stage the new tadpole. Its notes are matched with the frog's afresh, which now and then
+// calls for other changes than those that were left.
 pub fn Growth.from_stage(self, stage: Int) -> Growth {
   require 0 <= stage <= @last_stage()
   claim result.tadpole == @stages[stage] and result.frog == @frog
@@ -100,7 +100,9 @@ pub fn Growth.from_stage(self, stage: Int) -> Growth {
   claim never panics
   claim terminates
 
-  Growth(@stages[stage], @frog).following(@changes[stage..])
+  (rest, regrown) = (@changes[stage..], Growth(@stages[stage], @frog))
+  kept = regrown.following(rest)
+  if kept.changes == rest { kept } else { regrown.smoothed() }
 }
 
 pub fn Growth.roughness(self) -> Int {
