@@ -118,6 +118,13 @@ test "Space plays and pauses, except on a button" {
   expect tab.is_visible("Play")
 }
 
+test "P that's held a moment too long doesn't pause again" {
+  tab = open_small_pond()
+  tab.key_down("p")
+  tab.key_repeat("p")
+  expect tab.is_visible("Pause")
+}
+
 test "the page fits a phone, a tablet and a laptop" {
   tab = open_tab("/")
   tab.resize(each(320, 820, 1280), 720)
