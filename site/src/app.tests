@@ -125,6 +125,26 @@ test "P that's held a moment too long doesn't pause again" {
   expect tab.is_visible("Pause")
 }
 
+test "a key that turns something on or off does so once, however long it's held" {
+  (key, is_on_grid) =
+    each(("p", false), ("l", false), ("space", false), ("space", true), ("enter", true))
+  tab = open_small_pond()
+  if is_on_grid { tab.focus(css(".from-frog .grid")) }
+  shown = css(".play, .outlook, .editor .written")
+  before = tab.texts(shown)
+  tab.key_down(key)
+  pressed = tab.texts(shown)
+  tab.key_repeat(key)
+  expect pressed != before and tab.texts(shown) == pressed
+}
+
+test "a key that steps goes on stepping while it's held" {
+  tab = open_small_pond()
+  tab.key_down(".")
+  tab.key_repeat(".")
+  expect caption(tab) == "Froglet stage 2 of 3"
+}
+
 test "the page fits a phone, a tablet and a laptop" {
   tab = open_tab("/")
   tab.resize(each(320, 820, 1280), 720)
