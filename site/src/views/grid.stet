@@ -49,6 +49,9 @@ pub view Grid(role: Role) {
 
   fn type_key(event: KeyEvent) {
     if event.ctrl or event.meta or event.alt or @press is not none { return }
+
+    // If Enter repeated, it would write and erase the same note by turns.
+    if event.key == "Enter" and event.repeat { return }
     var draft = Draft { tune: @tune, cursor: @cursor }
     if not draft.press(event.key, event.shift) { return }
     event.prevent_default()

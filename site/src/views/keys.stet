@@ -28,8 +28,8 @@ pub fn press(event: KeyEvent) {
 
   wanted = @listener.press(event, commands) else return
   match wanted {
-    :play => player.play_or_pause()
-    :linger => player.toggle_lingering()
+    :play => if not event.repeat { player.play_or_pause() }
+    :linger => if not event.repeat { player.toggle_lingering() }
     :back => player.jump_to(pond.stage - 1)
     :forward => player.jump_to(pond.stage + 1)
     :undo => pond.undo_last()
