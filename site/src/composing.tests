@@ -122,6 +122,18 @@ test "in a narrow window, typing brings the later bars into view" {
   expect tab.bounding_box(css(".from-frog .cursor")).overlaps(frame)
 }
 
+test "in a narrow window, going back to the first step shows the names of the pitches again" {
+  tab = open_pond("", "")
+  tab.resize(480, 800)
+  tab.focus(grid_named("Frog tune"))
+  for key in ["c", "backspace"] {
+    for _ in 0..12 { tab.press(key) }
+  }
+
+  expect tab.bounding_box(grid_named("Frog tune")).x
+    >= tab.bounding_box(css(".from-frog .scroller")).x
+}
+
 test "the cursor can be seen after every key, in a window of any shape" {
   set_time_limit(120s)
   (width, height) = each((320, 600), (480, 240), (900, 300))
