@@ -9,6 +9,18 @@ It's written in Stet, whose pages are experimental. This one has only been tried
     stet test             # runs the tests, which need Node 22.15 and Chromium
     stet test --scripts   # also listens to the built page
 
+## Questions for the owner
+
+The spec leaves these open. Each says what the page does today.
+
+1. **Should a tune that you replace outlast Undo?** A song from the songbook, Clear, Keep and Bring them back all replace what you wrote. Undo takes that back, but only for 200 steps, and not after a reload or a change in another tab. They could set the old tunes aside too, which would fill the shelf faster.
+2. **Is Smooth good enough?** It missed the best order for 8 of the 42 pairs of songs that have up to 16 changes. At worst, from The Frog Chorus to Old MacDonald, it gives 544 where 450 is possible. A wider search would slow each edit, which now takes up to 90 ms.
+3. **May two notes pass each other?** They never do, so a low and a high note that trade order can take three changes where two would do. Allowing it means proving afresh that a safe order exists.
+4. **Should Play sing the rest of a paused note?** It waits for the next note, which can be several bars away, though the pool shows the paused one as sounding.
+5. **Should a note that's written inside a long one split it?** The long one keeps its beginning and loses its end.
+6. **Should reordering during play start the lap again?** The beat goes on, so that lap may be part of one tune and part of another.
+7. **Should a link that's cut short be refused?** If the cut leaves a valid tune, it opens with a shorter frog, and says nothing.
+
 ## Using it
 
 - **Press Play,** and Twinkle, Twinkle turns into the Ode to Joy in twelve changes.

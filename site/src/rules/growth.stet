@@ -25,7 +25,7 @@ pub type Growth {
   claim every stage in @stages { keeps_shared_notes(stage, @tadpole, @frog) }
   // No stage has a note that's in neither tune.
   claim every stage in @stages { is_drawn_from(stage, @tadpole, @frog) }
-  // Whatever their order, the changes are those that matching finds, so they're as few as can be.
+  // Whatever their order, the changes are those that matching finds, so the series stays short.
   claim if matching.changes_between(@tadpole, @frog) returns matched {
     are_same_changes(@changes, matched)
   }
