@@ -1,9 +1,9 @@
 // Page tests of writing the two tunes.
-import test_tabs { BrowserTab, css }
+import test_tabs { BrowserTab, css, open_tab }
 import ./sound/speaker { Speaker }
 import ./visits {
   SilentSpeaker, caption, click_cell, grid_named, heard, open_pond, open_small_pond, point_at_cell,
-  pool_notes, tunes,
+  pool_notes, tunes, write_afresh,
 }
 
 with test_tabs, Speaker = SilentSpeaker {}
@@ -99,6 +99,15 @@ test "a tune can be typed, and each new note is heard" {
   for key in ["e", "d", "backspace", "ctrl+c", "right", "g"] { tab.press(key) }
 
   expect tunes(tab) == " > E4:2 -:1 G4:2" and heard() == "E4 D4 G4"
+}
+
+test "after Clear, typing begins at the first beat, near middle C" {
+  tab = open_tab("/")
+  write_afresh(tab, "tadpole", "cdefgfedcdefgfed")
+  write_afresh(tab, "tadpole", "cdefg")
+  expect tunes(tab).starts_with("C4:2 D4:2 E4:2 F4:2 G4:2 > ")
+  write_afresh(tab, "tadpole", "cde")
+  expect tunes(tab).starts_with("C4:2 D4:2 E4:2 > ")
 }
 
 test "the cursor waits at the edge of a full grid" {

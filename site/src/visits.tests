@@ -47,6 +47,13 @@ pub fn play_slowly(tab: BrowserTab) {
 
 pub fn grid_named(label: Str) -> Text { css(".grid[aria-label='{label}']") }
 
+// Clears the "tadpole" or the "frog", tabs to its grid, and types the letters.
+pub fn write_afresh(tab: BrowserTab, role: Str, letters: Str) {
+  tab.click("Clear the {role} tune")
+  tab.press("tab")
+  for letter in letters.chars { tab.press("{letter}") }
+}
+
 // Points at the left part of a cell in the grid with this label. The step may have a fraction.
 pub fn point_at_cell(tab: BrowserTab, grid: Str, step: F64, pitch: Str) {
   rows = "E5 D5 C5 B4 A4 G4 F4 E4 D4 C4 B3 A3 G3".words().list()
