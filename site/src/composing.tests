@@ -110,6 +110,30 @@ test "after Clear, typing begins at the first beat, near middle C" {
   expect tunes(tab).starts_with("C4:2 D4:2 E4:2 > ")
 }
 
+fn cursor_place(tab: BrowserTab, role: Str) -> List<Text> {
+  ["x", "y"].map(name => tab.attribute(css(".from-{role} .cursor"), name) else "")
+}
+
+// The arrows leave the tune empty.
+test "however the cursors were moved, Clear makes its own grid's fresh, and leaves the other's" {
+  (cleared, other) = each(("tadpole", "frog"), ("frog", "tadpole"))
+  way = each("letters", "arrows", "pointer")
+  tab = open_pond("", "")
+  fresh = cursor_place(tab, cleared)
+  for grid in ["Tadpole tune", "Frog tune"] {
+    match way {
+      "letters" => for key in ["e", "g"] { tab.press_in(grid_named(grid), key) }
+      "arrows" => for key in ["right", "up"] { tab.press_in(grid_named(grid), key) }
+      else => click_cell(tab, grid, 20.0, "E5")
+    }
+  }
+
+  moved = cursor_place(tab, other)
+  expect moved != fresh and cursor_place(tab, cleared) == moved
+  tab.click("Clear the {cleared} tune")
+  expect cursor_place(tab, cleared) == fresh and cursor_place(tab, other) == moved
+}
+
 test "the cursor waits at the edge of a full grid" {
   tab = open_pond("", "")
   tab.focus(grid_named("Frog tune"))
