@@ -24,7 +24,7 @@ The spec leaves these open. Each says what the page does today.
 ## Using it
 
 - **Press Play,** and Twinkle, Twinkle turns into the Ode to Joy in twelve changes.
-- **Write your own tunes** on the two grids, by drawing or by typing the letters A to G, or take them from the songbook. A tune has up to four bars in half beats, on the white keys from G3 to E5. A note that's written over others cuts them back.
+- **Write your own tunes** on the two grids, by drawing or by typing the letters A to G, or take them from the songbook. A tune has up to four bars in half beats, on the white keys from G3 to E5. A note that's written over others cuts them back. Clear puts that grid's cursor back on C4 at the first beat.
 - **Linger** repeats the stage that you're at. The slider and the list go to any other.
 - **Reorder the changes** by dragging them, or with Smooth, Start to end and Shuffle. If one change makes room for another, it stays ahead of it.
 - **Keep as the new tadpole** starts from the current stage. The changes that are left keep their order, unless its notes now match the frog's another way, and then they're smoothed afresh. It also saves that creature under the pool, to use as either tune later.

@@ -7,6 +7,10 @@ import ./writing { Cell, replaced, written_over }
 // The cursor is on a cell, or else just past the last step, once that has been typed on.
 pub data Cursor { step: Int, pitch: Pitch } where 0 <= step <= step_count
 
+const middle_c = 3
+
+pub const fresh_cursor = Cursor { step: 0, pitch: middle_c }
+
 pub fn Cursor.on(note: Note) -> Cursor { Cursor { step: note.start, pitch: note.pitch } }
 
 pub fn Cursor.cell(self) -> Cell? { Cell { step: try Step.of(@step), pitch: @pitch } }

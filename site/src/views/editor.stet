@@ -3,6 +3,7 @@ import icons { Icon }
 import widgets/menus
 import ../rules/songbook { Song }
 import ../rules/tune { Tune }
+import ../rules/typing { fresh_cursor }
 import ../state/player
 import ../state/pond { Role }
 import ./creature { Creature }
@@ -22,6 +23,13 @@ pub view Editors() {
 }
 
 view Editor(role: Role) {
+  var cursor = fresh_cursor
+
+  fn clear() {
+    pond.set_tune(role, Tune())
+    @cursor = fresh_cursor
+  }
+
   <section class="editor panel from-{role.name}">
     <header>
       <svg class="mascot" viewBox="-72 -72 144 144" aria-hidden="true">
@@ -42,13 +50,13 @@ view Editor(role: Role) {
           class="small icon"
           aria-label="Clear the {role.name} tune"
           data-tip="Clear"
-          on.click={pond.set_tune(role, Tune())}
+          on.click={clear()}
         >
           <Icon name={icons.eraser}/>
         </button>
       </div>
     </header>
-    <div class="scroller"><Grid role={role}/></div>
+    <div class="scroller"><Grid role={role} cursor={edit @cursor}/></div>
   </section>
 }
 

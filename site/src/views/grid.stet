@@ -9,11 +9,8 @@ import ./sheet { CursorBox, Handle, NoteBox, Paper, Spot, WrittenNote }
 // The pointer's id keeps a second finger from taking over the first one's gesture.
 data Press { pointer: Int, gesture: Gesture }
 
-const middle_c = 3
-
-pub view Grid(role: Role) {
+pub view Grid(role: Role, edit cursor: Cursor) {
   var press: Press? = none
-  var cursor = Cursor { step: 0, pitch: middle_c }
 
   live tune = pond.tune_of(role)
   live shown = @press?.gesture.preview(@tune) else @tune
