@@ -29,6 +29,7 @@ The spec leaves these open. Each says what the page does today.
 - **Reorder the changes** by dragging them, or with Smooth, Start to end and Shuffle. If one change makes room for another, it stays ahead of it.
 - **Keep as the new tadpole** starts from the current stage. The changes that are left keep their order, unless its notes now match the frog's another way, and then they're smoothed afresh. It also saves that creature under the pool, to use as either tune later.
 - **Copy link** shares both tunes and the order. The browser remembers them too. Opening a link saves nothing. Once you change its tunes they become yours, and the ones that you had before wait under the pool as **Earlier tunes**.
+- **A tune that you replace is set aside.** If Keep, a song, a kept creature or Bring them back would replace a tune that's nowhere else, the old pair first goes under the pool as Earlier tunes, with its order. A tune is somewhere else if it's in the songbook, stays on either grid, is a kept creature, or is in some Earlier tunes, and an empty one needs no saving. If the browser won't store the pair, the page says so and replaces nothing. Clear, Swap and editing don't set aside the tunes that they change, and Undo leaves the shelf as it is.
 
 Changing a tune works out the changes and their order afresh, and Undo takes that back. Press `?` for the keys.
 

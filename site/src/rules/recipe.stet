@@ -5,6 +5,7 @@ import ./change { Change }
 import ./growth { Growth }
 import ./matching { changes_between }
 import ./notation
+import ./tune { Tune }
 
 // The order has the place of each change in the list that matching gives.
 pub data Recipe { tadpole: Text, frog: Text, order: Text = "" }
@@ -29,6 +30,14 @@ pub fn Recipe.grow(self) -> Growth? {
   growth = Growth(try notation.parse(@tadpole), try notation.parse(@frog))
   wish = parse_order(@order, growth.changes)
   if wish.is_empty() { growth.smoothed() } else { growth.following(wish) }
+}
+
+// Whether it would give back this tune, without the cost of growing it.
+pub fn Recipe.has(self, tune: Tune) -> Bool {
+  claim result == (@grow() is some(growth) and (growth.tadpole == tune or growth.frog == tune))
+
+  (some(tadpole), some(frog)) = (notation.parse(@tadpole), notation.parse(@frog)) else return false
+  tune == tadpole or tune == frog
 }
 
 // A growth that's saved or shared comes back with the same tunes, and its changes in the same

@@ -12,6 +12,12 @@ live saved = storage.slot("jar", List<Kept>())
 
 pub live creatures = @saved.value
 
+// The tunes that a reload would find here. After a save has failed, none can be counted on.
+pub fn stored_scores() -> List<Text> {
+  @saved.read_again()
+  if @saved.has_failed { [] } else { @creatures.map(creature => creature.score) }
+}
+
 pub fn keep(tune: Tune, maturity: F64) { put_in(Kept { score: notation.write(tune), maturity }) }
 
 pub fn put_in(creature: Kept) {

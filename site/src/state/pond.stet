@@ -6,9 +6,11 @@ import extra/undo
 import widgets/toasts
 import ../rules/growth { Growth }
 import ../rules/recipe { Recipe }
+import ../rules/replacing { loses_a_tune }
 import ../rules/songbook { Song }
 import ../rules/tune { Tune }
 import ./earlier
+import ./jar
 
 pub table Role | title: Str | maturity: F64 {
   tadpole      | "Tadpole"  | 0.0
@@ -42,23 +44,54 @@ pub fn tune_of(role: Role) -> Tune {
   if role == :tadpole { @growth.tadpole } else { @growth.frog }
 }
 
-pub fn set_tune(role: Role, written: Tune) {
-  if role == :tadpole { regrow(written, @growth.frog) } else { regrow(@growth.tadpole, written) }
-}
+// This is for writing on a grid, which sets nothing aside.
+pub fn edit_tune(role: Role, written: Tune) { commit(with_tune(role, written)) }
 
-pub fn swap_tunes() { regrow(@growth.frog, @growth.tadpole) }
+pub fn replace_tune(role: Role, chosen: Tune) { replace_with(with_tune(role, chosen)) }
+
+pub fn swap_tunes() { commit(with_tunes(@growth.frog, @growth.tadpole)) }
+
+fn with_tune(role: Role, given: Tune) -> Pond {
+  if role == :tadpole { with_tunes(given, @growth.frog) } else { with_tunes(@growth.tadpole, given) }
+}
 
 // The stages in between are all new, so the pool starts over, unless it's showing the frog.
-fn regrow(tadpole: Tune, frog: Tune) {
-  if tadpole == @growth.tadpole and frog == @growth.frog { return }
+fn with_tunes(tadpole: Tune, frog: Tune) -> Pond {
+  if tadpole == @growth.tadpole and frog == @growth.frog { return @pond }
   regrown = Growth(tadpole, frog).smoothed()
   shows_frog = @stage > 0 and @is_at_last_stage
-  commit(Pond { growth: regrown, stage: if shows_frog { regrown.last_stage() } else { 0 } })
+  Pond { growth: regrown, stage: if shows_frog { regrown.last_stage() } else { 0 } }
 }
 
-pub fn start_from_here() { commit(Pond { growth: @growth.from_stage(@stage) }) }
+pub fn start_from_here() { replace_with(Pond { growth: @growth.from_stage(@stage) }) }
 
-pub fn bring_back(regrown: Growth) { commit(Pond { growth: regrown }) }
+pub fn bring_back(regrown: Growth) { replace_with(Pond { growth: regrown }) }
+
+// A tune that's nowhere else is only replaced once its pair has been set aside.
+fn replace_with(next: Pond) {
+  is_at_risk = loses_a_tune(@growth, next.growth, jar.stored_scores(), earlier.stored_recipes())
+  if is_at_risk and not set_aside(Recipe.for_growth(@growth)) {
+    toasts.show("Your tunes couldn't be kept under the pool, so they weren't replaced.", kind: :error)
+    return
+  }
+
+  commit(next)
+}
+
+// Returns false if the browser wouldn't store it.
+fn set_aside(recipe: Recipe) -> Bool {
+  if not earlier.set_aside(recipe) { return false }
+  announce_earlier_tunes()
+  true
+}
+
+// One press can set aside both a link's tunes and one's own, and this says so once.
+action announce_earlier_tunes() {
+  skip if running
+
+  toasts.show("The tunes that you had before are kept under the pool.")
+  await next_draw()
+}
 
 fn reorder(reordered: Growth) { commit(Pond { growth: reordered, stage: @stage }) }
 
@@ -109,8 +142,7 @@ fn save(changed: Growth?) {
   @saved.read_again()
   if @saved.found is some(recipe) and recipe.grow() is some(other) {
     if other != changed and other != @growth and other != first_growth() {
-      if not earlier.set_aside(recipe) { return }
-      toasts.show("The tunes that you had before are kept under the pool.")
+      if not set_aside(recipe) { return }
     }
   }
 

@@ -26,7 +26,7 @@ view Editor(role: Role) {
   var cursor = fresh_cursor
 
   fn clear() {
-    pond.set_tune(role, Tune())
+    pond.edit_tune(role, Tune())
     @cursor = fresh_cursor
   }
 
@@ -66,7 +66,7 @@ view SongMenu(role: Role) {
   <menus.Select class="small" aria-label="Song for the {role.name}">
     view label() { {@current?.title else "Your own tune"} }
     for song in Song.all {
-      <menus.Option selected={@current == song} on.click={pond.set_tune(role, song.tune())}>
+      <menus.Option selected={@current == song} on.click={pond.replace_tune(role, song.tune())}>
         <Thumbnail tune={song.tune()}/>
         {song.title}
       </menus.Option>

@@ -39,7 +39,7 @@ pub view Grid(role: Role, edit cursor: Cursor) {
     Press { pointer, gesture } = @press else return
     if pointer != event.id { return }
     if event.touch { player.audition(gesture.note().pitch, role) }
-    pond.set_tune(role, gesture.finish(@tune))
+    pond.edit_tune(role, gesture.finish(@tune))
     @cursor = Cursor.on(gesture.note())
     @press = none
   }
@@ -57,7 +57,7 @@ pub view Grid(role: Role, edit cursor: Cursor) {
     }
 
     @cursor = draft.cursor
-    pond.set_tune(role, draft.tune)
+    pond.edit_tune(role, draft.tune)
 
     // The grid has taken the keys that would scroll it, so it follows the cursor.
     Window.scroll_into_view("cursor-{role.name}")

@@ -54,7 +54,7 @@ view KeptCreature(creature: Kept) {
       <Thumbnail tune={tune}/>
     }
     for role in Role.all {
-      <menus.MenuItem on.click={pond.set_tune(role, tune)}>"Use as the {role.name}"</menus.MenuItem>
+      <menus.MenuItem on.click={pond.replace_tune(role, tune)}>"Use as the {role.name}"</menus.MenuItem>
     }
     <menus.MenuItem on.click={let_go(creature)}>"Let it go"</menus.MenuItem>
   </menus.Menu>
