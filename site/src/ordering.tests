@@ -91,3 +91,33 @@ test "the longest list scrolls to the current stage" {
   tab.type("Stage", "64")
   expect tab.bounding_box(css("[aria-current=step]")).overlaps(tab.bounding_box(css(".stages")))
 }
+
+// Four C4s become four G4s, from beat 4 back to beat 1. A beat takes a second.
+fn play_backward_order(stage: Int) -> BrowserTab {
+  tab = open_pond("C4:2 ".repeat(4), "G4:2 ".repeat(4), order: "0 1 2 3")
+  expect tab.texts(css("li .what small")) == [4, 3, 2, 1].map(beat => "bar 1, beat {beat}")
+  tab.set_frame_rate(4)
+  tab.type("Stage", "{stage}")
+  tab.type("Tempo", "60")
+  tab.click("Play")
+  tab
+}
+
+test "a reordering that changes the tune starts its lap again" {
+  tab = play_backward_order(2)
+  wait(1200ms)
+  tab.click("Start to end")
+  wait(3900ms)
+  expect heard() == "C4 C4 " + "G4 G4 C4 C4" and caption(tab).ends_with("stage 2 of 4")
+  wait(4s)
+  expect heard() == "C4 C4 " + "G4 G4 C4 C4 " + "G4 G4 G4 C4"
+  expect caption(tab).ends_with("stage 3 of 4")
+}
+
+test "a reordering that leaves the tune as it was keeps the beat" {
+  tab = play_backward_order(0)
+  wait(1200ms)
+  tab.click("Start to end")
+  wait(6700ms)
+  expect heard() == "C4 C4 C4 C4 " + "G4 C4 C4 C4" and caption(tab).ends_with("stage 1 of 4")
+}
