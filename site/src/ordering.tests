@@ -1,8 +1,9 @@
 // Page tests of the list of changes.
 import test_tabs { BrowserTab, css, open_tab, wait }
+import ./rules/notation { pitch_name }
 import ./sound/speaker { Speaker }
 import ./visits {
-  SilentSpeaker, caption, heard, open_pond, open_small_pond, play_slowly, pool_notes,
+  SilentSpeaker, caption, heard, open_pond, open_small_pond, play_slowly, pool_notes, tones,
 }
 
 with test_tabs, Speaker = SilentSpeaker {}
@@ -120,4 +121,81 @@ test "a reordering that leaves the tune as it was keeps the beat" {
   tab.click("Start to end")
   wait(6700ms)
   expect heard() == "C4 C4 C4 C4 " + "G4 C4 C4 C4" and caption(tab).ends_with("stage 1 of 4")
+}
+
+type Reordering = button | drag | undo | redo | bring_back | other_tab
+
+const forward_order =
+  `{"tadpole": "C4:2 C4:2 C4:2 C4:2", "frog": "G4:2 G4:2 G4:2 G4:2", "order": "3 2 1 0"}`
+
+// Undo and Redo are of a reordering that was made at stage 1.
+fn prepare(tab: BrowserTab, way: Reordering) {
+  tab.type("Stage", "1")
+  match way {
+    :undo => tab.click("Start to end")
+    :redo => for button in ["Start to end", "Undo"] { tab.click(button) }
+    :bring_back => tab.store(:local, "earlier", "[{forward_order}]")
+    // Another tab isn't followed until a link's tunes have been changed.
+    :other_tab => for button in ["Start to end", "Undo"] { tab.click(button) }
+    else => {}
+  }
+}
+
+fn reorder(tab: BrowserTab, way: Reordering) {
+  match way {
+    :button => tab.click("Start to end")
+    :drag => move_by_keys(tab, 2, ["down"])
+    :undo => tab.click("Undo")
+    :redo => tab.click("Redo")
+    :bring_back => for button in ["Earlier tunes 1", "Bring them back"] { tab.click(button) }
+    :other_tab => tab.store(:local, "pond", forward_order)
+  }
+}
+
+test "however the order changes, the lap starts again just when its tune does, unless it's lingering" {
+  way = each(Reordering.all)
+  (stage, is_paused, is_lingering) = each(
+    (2, false, false),
+    (2, true, false),
+    (2, false, true),
+    (2, true, true),
+    (0, false, false),
+    (0, true, false),
+  )
+  tab = play_backward_order(0)
+  tab.click("Pause")
+  prepare(tab, way)
+  tab.type("Stage", "{stage}")
+  if is_lingering { tab.click("Linger") }
+  tab.click("Play")
+  wait(1200ms)
+  if is_paused { tab.click("Pause") }
+
+  (old_tune, old_order, sung) = (pool_notes(tab), tab.texts(css("li .what")), tones().size)
+  reorder(tab, way)
+  expect tab.texts(css("li .what")) != old_order
+  expect (pool_notes(tab) == old_tune) == (stage == 0)
+
+  // Tunes that come from the shelf or another tab open at the tadpole.
+  new_stage = if way is :bring_back | :other_tab { 0 } else { stage }
+  expect caption(tab).ends_with("stage {new_stage} of 4")
+
+  // A pause goes on from the second note, and a beat that's kept from the third.
+  starts_again = stage != 0 and (is_paused or not is_lingering)
+  first = if starts_again { 0 } else if is_paused { 1 } else { 2 }
+  rest = pool_notes(tab).words().list()[first..].join(" ")
+  if is_paused { tab.click("Play") }
+  wait(if starts_again { 3900ms } else { 2700ms })
+  expect tones()[sung..].map(tone => pitch_name(tone.pitch)).join(" ") == rest
+}
+
+test "a tune that's being heard once starts again when another tab reorders, and still plays once" {
+  tab = play_backward_order(0)
+  tab.click("Pause")
+  prepare(tab, :other_tab)
+  tab.click("Hear the frog tune")
+  wait(1200ms)
+  reorder(tab, :other_tab)
+  wait(9s)
+  expect heard() == "C4 " + "G4 G4 " + "C4 C4 C4 C4" and tab.is_visible("Play")
 }
