@@ -14,8 +14,8 @@ pub var beats_a_minute = 180
 pub var step = 0
 var step_began = 0.0
 
-// Counting the jumps to another stage lets `perform` start over at each one.
-var jumps = 0
+// Counting the laps that are started again lets `perform` start over at each one.
+var restarts = 0
 var has_played_out = false
 var is_single_lap = false
 
@@ -46,12 +46,16 @@ pub fn set_tempo(tempo: Int) { @beats_a_minute = tempo }
 
 // The lap starts again, so that the stage is heard whole before the next change.
 pub fn jump_to(stage: Int) {
-  Speaker.hush()
   pond.go_to(stage)
-  @step = 0
   @has_played_out = false
   @is_single_lap = false
-  @jumps += 1
+  restart_lap()
+}
+
+fn restart_lap() {
+  Speaker.hush()
+  @step = 0
+  @restarts += 1
 }
 
 // Plays one of the two tunes for a single lap.
@@ -80,9 +84,20 @@ task start_new_tunes {
   }
 }
 
+// So is a tune that a new order has changed, or its lap would be part of one and part of another.
+task start_reordered_tune {
+  restart on pond.retunings
+
+  if not @is_playing {
+    @step = 0
+  } else if not @is_lingering {
+    restart_lap()
+  }
+}
+
 task perform {
   run while @is_playing
-  restart on @jumps
+  restart on @restarts
 
   @step_began = now()
   loop {

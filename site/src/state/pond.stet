@@ -27,6 +27,9 @@ live saved = storage.slot("pond", first_recipe, on.outside_change: follow_other_
 var pond = saved_pond()
 var history = undo.History<Pond>.new(max_steps: 200)
 
+// Counts the times that another order of the same changes has put another tune in the pool.
+pub var retunings = 0
+
 pub live growth = @pond.growth
 pub live stage = @pond.stage
 pub live tune = @pond.growth.stages[@pond.stage]
@@ -118,21 +121,39 @@ fn commit(next: Pond) {
   if next.growth == @growth { return }
   changed = @growth
   @history.record(@pond)
-  @pond = next
+  show(next)
   save(changed)
+}
+
+fn show(next: Pond) {
+  if has_same_tunes(next) and next.growth.stages[next.stage] != @tune { @retunings += 1 }
+  @pond = next
+}
+
+fn has_same_tunes(other: Pond) -> Bool {
+  other.growth.tadpole == @growth.tadpole and other.growth.frog == @growth.frog
 }
 
 pub fn undo_last() {
   changed = @growth
-  if @history.undo(edit @pond) { save(changed) }
+  var recalled = copy @pond
+  if not @history.undo(edit recalled) { return }
+  recall(recalled)
+  save(changed)
 }
 
 // Going forward to a link's tunes only opens it again, which is no change to one's own.
 pub fn redo_last() {
   changed = @growth
-  if @history.redo(edit @pond) {
-    save(if @pond.is_linked { none } else { changed })
-  }
+  var recalled = copy @pond
+  if not @history.redo(edit recalled) { return }
+  recall(recalled)
+  save(if @pond.is_linked { none } else { changed })
+}
+
+// A reordering leaves the pool at its stage, and so do its Undo and Redo.
+fn recall(recalled: Pond) {
+  show(if has_same_tunes(recalled) { Pond { ..recalled, stage: @stage } } else { recalled })
 }
 
 // A save may only replace the growth that the person has just changed. If another is saved, as when
@@ -159,7 +180,7 @@ fn saved_pond() -> Pond { Pond { growth: @saved.value.grow() else first_growth()
 // The history is cleared so that Undo can't erase the other tab's work.
 fn follow_other_tab() {
   @history.clear()
-  if not is_from_link() { @pond = saved_pond() }
+  if not is_from_link() { show(saved_pond()) }
 }
 
 fn is_from_link() -> Bool { router.query("tadpole") is not none }
@@ -169,7 +190,7 @@ task open_link {
   if not is_from_link() { return }
   if linked_recipe()?.grow() is some(linked) {
     @history.record(@pond)
-    @pond = Pond { growth: linked, is_linked: true }
+    show(Pond { growth: linked, is_linked: true })
   } else {
     toasts.show("The tunes in that link couldn't be read.", kind: :error)
   }
