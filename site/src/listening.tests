@@ -149,6 +149,19 @@ test "a pause is silent, and play goes on from the same place" {
   expect heard() == "C4 D4 E5"
 }
 
+test "Play sings the rest of a long note that was paused" {
+  tab = open_pond("C4:8", "E4:8")
+  tab.set_frame_rate(4)
+  tab.type("Tempo", "60")
+  tab.click("Play")
+  wait(1200ms)
+  tab.click("Pause")
+  tab.click("Play")
+  expect heard() == "C4 C4"
+  wait(8s)
+  expect performance() == ["C4 at 0 for 4", "C4 at 1.2 for 3", "E4 at 4.2 for 4"]
+}
+
 test "a jump to another stage plays it from the top" {
   tab = open_small_pond()
   play_slowly(tab)
