@@ -1,5 +1,6 @@
 // Page tests of what's heard.
-import test_tabs { css, open_tab, wait }
+import random
+import test_tabs { BrowserTab, css, open_tab, wait }
 import ./rules/growth { Growth }
 import ./rules/notation
 import ./rules/songbook { Song }
@@ -160,6 +161,69 @@ test "Play sings the rest of a long note that was paused" {
   expect heard() == "C4 C4"
   wait(8s)
   expect performance() == ["C4 at 0 for 4", "C4 at 1.2 for 3", "E4 at 4.2 for 4"]
+}
+
+// A step takes a quarter of a second, and each is paused in its middle.
+test "after a pause at any step, Play sings just what's left of that step's note" {
+  tab = open_pond("C4:1 D4:3 -:2 E4:2", "C4:1")
+  tab.click("Linger")
+  play_slowly(tab)
+  rests = ["C4 0.25", "D4 0.75", "D4 0.5", "D4 0.25", "", "", "E4 0.5", "E4 0.25", "C4 0.25"]
+  wait(125ms)
+  for rest in rests {
+    tab.click("Pause")
+    sung_before = tones().size
+    tab.click("Play")
+    expect tones()[sung_before..]
+        .map(tone => "{notation.pitch_name(tone.pitch)} {tone.seconds}")
+        .join(", ")
+      == rest
+    expect shown_as_sounding(tab) == rest.first_bytes(1)
+    wait(375ms)
+  }
+}
+
+fn shown_as_sounding(tab: BrowserTab) -> Text { tab.texts(css(".pool .sounding")).join("") }
+
+// The letter of the note that the speaker has last been sent, unless that's over.
+fn being_sung() -> Text {
+  call = Speaker.sing.calls.last() else return ""
+  is_over = call.args.time + call.args.tone.seconds <= speaker.now()
+  if is_over { "" } else { notation.pitch_letter(call.args.tone.pitch) }
+}
+
+test "whatever is pressed during play, a note that the pool shows as sounding is being sung" {
+  set_time_limit(120s)
+  var dice = random.new(each(1, 2)), times_shown = 0
+  tab = open_pond("C4:3 D4:4 -:1 E4:8", "F4:4 G4:3 -:1 A4:8")
+  tab.click("Linger")
+  play_slowly(tab)
+  buttons = ["Pause", "Pause", "Linger", "Swap", "Shuffle", "Start to end", "Undo", "Next stage"]
+  for _ in 0..40 {
+    button = buttons[dice.below(buttons.size)]
+    if tab.is_visible(button) and tab.is_enabled(button) { tab.click(button) }
+    if not tab.is_visible("Pause") { tab.click(css(".play")) }
+    for _ in 0..2 {
+      shown = shown_as_sounding(tab)
+      if shown != "" { times_shown += 1 }
+      expect shown == "" or shown == being_sung()
+      wait(310ms)
+    }
+  }
+
+  expect times_shown > 40
+}
+
+test "a note that comes under a lingering lap's swimmer isn't shown as sounding until it's sung" {
+  tab = open_pond("C4:8", "E4:8")
+  tab.click("Linger")
+  play_slowly(tab)
+  wait(600ms)
+  tab.click("Swap")
+  wait(500ms)
+  expect heard() == "C4" and shown_as_sounding(tab) == ""
+  wait(1s)
+  expect heard() == "C4 E4" and shown_as_sounding(tab) == "E"
 }
 
 test "a jump to another stage plays it from the top" {
