@@ -23,9 +23,9 @@ The spec leaves these open. Each says what the page does today.
 
 ## Using it
 
-- **Press Play,** and Twinkle, Twinkle turns into the Ode to Joy in twelve changes.
+- **Press Play,** and Twinkle, Twinkle turns into the Ode to Joy in twelve changes. After a pause inside a note, Play sings the rest of it, from the half beat where it paused.
 - **Write your own tunes** on the two grids, by drawing or by typing the letters A to G, or take them from the songbook. A tune has up to four bars in half beats, on the white keys from G3 to E5. A note that's written over others cuts them back. Clear puts that grid's cursor back on C4 at the first beat.
-- **Linger** repeats the stage that you're at. The slider and the list go to any other.
+- **Linger** repeats the stage that you're at. The slider and the list go to any other. If you write or reorder while it plays, a note that lands under the swimmer partway through isn't sung, or shown as sounding, until the next lap.
 - **Reorder the changes** by dragging them, or with Smooth, Start to end and Shuffle. If one change makes room for another, it stays ahead of it. A reordering leaves the pool at the stage that it has reached, and so do its Undo and Redo. If that stage's tune changes, its lap starts again, whether it's playing or paused. A lingering lap that's playing keeps its beat.
 - **Keep as the new tadpole** starts from the current stage. The changes that are left keep their order, unless its notes now match the frog's another way, and then they're smoothed afresh. It also saves that creature under the pool, to use as either tune later.
 - **Copy link** shares both tunes and the order. The browser remembers them too. Opening a link saves nothing. Once you change its tunes they become yours, and the ones that you had before wait under the pool as **Earlier tunes**.

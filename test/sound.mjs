@@ -84,6 +84,18 @@ test("Pause cuts off a long note", async () => {
   assert.equal(transcribe(samples, 120, 0, 8), "E4:2 -:6")
 })
 
+test("Play takes up a long note where it was paused", async () => {
+  const samples = await record(link("C4:8", "E4:8"), 6, async () => {
+    slide("Tempo", 120)
+    click("Play")
+    await wait(0.55)
+    click("Pause")
+    await wait(0.95)
+    click("Play")
+  })
+  assert.equal(transcribe(samples, 120, 0, 20), "C4:2 -:4 C4:6 E4:8")
+})
+
 test("a note that began at a slower tempo doesn't sound over the next", async () => {
   const samples = await record(link("A4:8 C4:24", "A4:8 C4:24"), 4, async () => {
     slide("Tempo", 60)

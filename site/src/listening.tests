@@ -147,7 +147,7 @@ test "a pause is silent, and play goes on from the same place" {
   expect heard() == "C4 D4" and Speaker.hush.calls.size == 1
   tab.click("Play")
   wait(300ms)
-  expect heard() == "C4 D4 E5"
+  expect heard() == "C4 D4 " + "D4 E5"
 }
 
 test "Play sings the rest of a long note that was paused" {

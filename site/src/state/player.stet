@@ -1,5 +1,5 @@
 // Plays the pool's tune lap after lap, and moves on a stage between laps.
-import ../rules/note { Pitch, steps_per_bar, steps_per_beat }
+import ../rules/note { Note, Pitch, steps_per_bar, steps_per_beat }
 import ../sound/speaker { Speaker, Tone, now }
 import ./pond
 
@@ -14,13 +14,16 @@ pub var beats_a_minute = 180
 pub var step = 0
 var step_began = 0.0
 
+// The note that's being sung. One that an edit puts under the swimmer waits for the next lap.
+var sung: Note? = none
+
 // Counting the laps that are started again lets `perform` start over at each one.
 var restarts = 0
 var has_played_out = false
 var is_single_lap = false
 
 pub live is_finished = @has_played_out and pond.is_at_last_stage and not @is_lingering
-pub live sounding = if @is_playing { pond.tune.note_at(@step) } else { none }
+pub live sounding = if @is_playing and pond.tune.note_at(@step) == @sung { @sung } else { none }
 live step_seconds = 60.0 / F64(@beats_a_minute * steps_per_beat)
 
 pub fn play() {
@@ -100,8 +103,8 @@ task perform {
   restart on @restarts
 
   @step_began = now()
+  sound_step(takes_up_note: true)
   loop {
-    sound_step(@step_began + lead_seconds)
     due = @step_began + @step_seconds
     await sleep(Duration.from_ms(((due - now()) * 1000.0).to_int_clamped(low: 0)))
 
@@ -110,15 +113,22 @@ task perform {
     @step += 1
     if @step >= pond.lap_steps { finish_lap() }
     if not @is_playing { return }
+    sound_step()
   }
 }
 
-fn sound_step(time: F64) {
+// A note is sung from its first step, unless Play takes it up partway through.
+fn sound_step(takes_up_note: Bool = false) {
+  time = @step_began + lead_seconds
   if @step % (steps_per_bar / 2) == 0 { Speaker.pulse(@step % steps_per_bar == 0, time) }
-  if @sounding is some(note) and note.start == @step {
-    seconds = F64(note.length) * @step_seconds
+  found = pond.tune.note_at(@step)
+  if found is some(note) and (note.start == @step or takes_up_note) {
+    seconds = F64(note.end() - @step) * @step_seconds
     is_new = pond.latest_change?.given() == note
     Speaker.sing(Tone { pitch: note.pitch, seconds, maturity: pond.maturity, is_new }, time)
+    @sung = note
+  } else if found != @sung {
+    @sung = none
   }
 }
 
