@@ -118,6 +118,16 @@ test "Space plays and pauses, except on a button" {
   expect tab.is_visible("Play")
 }
 
+test "Space plays and pauses after Keep is clicked" {
+  tab = open_tab("/")
+  tab.click(css("li:nth-child(5) .stage"))
+  tab.click("Keep as the new tadpole")
+  tab.press("space")
+  expect tab.is_visible("Pause")
+  tab.press("space")
+  expect tab.is_visible("Play")
+}
+
 test "P that's held a moment too long doesn't pause again" {
   tab = open_small_pond()
   tab.key_down("p")
