@@ -1,5 +1,5 @@
-import test_tabs { css, open_tab }
-import ./visits { caption, open_pond, open_small_pond, outlook, pool_notes }
+import test_tabs { css, open_tab, wait }
+import ./visits { caption, open_pond, open_small_pond, outlook, play_slowly, pool_notes }
 
 with test_tabs
 
@@ -126,6 +126,50 @@ test "Space plays and pauses after Keep is clicked" {
   expect tab.is_visible("Pause")
   tab.press("space")
   expect tab.is_visible("Play")
+}
+
+test "Space plays and pauses after any button that disables or removes itself" {
+  keep = "Keep as the new tadpole"
+  clicks = each<List<Text>>(
+    ["Next stage", keep],
+    ["Next stage", keep, css(".kept"), "Let it go"],
+    ["Next stage", keep, css(".kept"), "Let it go", "Catch it"],
+    ["Next stage", keep, "Earlier tunes 1", "Let them go"],
+    ["Next stage", "Previous stage"],
+    ["Next stage", "Next stage", "Next stage"],
+    ["Undo"],
+    ["Undo", "Redo"],
+  )
+  tab = open_small_pond()
+  tab.set_frame_rate(4)
+  for target in clicks { tab.click(target) }
+
+  wait(1s)
+  tab.key_down("space")
+  tab.key_repeat("space")
+  tab.key_up("space")
+  expect tab.is_visible("Pause")
+  tab.press("space")
+  expect tab.is_visible("Play")
+}
+
+test "after Keep is clicked during play, Space pauses, even once there's a stage to keep again" {
+  tab = open_small_pond()
+  tab.click("Next stage")
+  play_slowly(tab)
+  tab.click("Keep as the new tadpole")
+  wait(2500ms)
+  tab.press("space")
+  expect tab.is_visible("Play") and caption(tab) == "Two-legged tadpole stage 1 of 2"
+}
+
+test "Space on one of the shelf's buttons only presses that" {
+  tab = open_small_pond()
+  tab.click("Next stage")
+  tab.press_in("Keep as the new tadpole", "space")
+  expect tab.count(css(".kept")) == 1 and tab.is_visible("Play")
+  tab.press_in(css(".kept"), "space")
+  expect tab.is_visible("Let it go") and tab.is_visible("Play")
 }
 
 test "P that's held a moment too long doesn't pause again" {
