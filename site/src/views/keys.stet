@@ -19,13 +19,17 @@ const commands: List<Command<Action>> = [
 var listener = shortcuts.Listener()
 var shows_help = false
 
-pub fn press(event: KeyEvent) {
-  // Space plays too, unless it belongs to a control that has the focus.
+// Space plays too, unless it belongs to a control that has the focus. Any element that takes the
+// focus from a button that's been disabled or removed has to call this.
+pub fn play_on_space(event: KeyEvent) {
   if event.key == " " and event.target_is_self {
     event.prevent_default()
     if not event.repeat { player.play_or_pause() }
   }
+}
 
+pub fn press(event: KeyEvent) {
+  play_on_space(event)
   wanted = @listener.press(event, commands) else return
   match wanted {
     :play => if not event.repeat { player.play_or_pause() }

@@ -9,6 +9,7 @@ import ../state/earlier
 import ../state/jar { Kept }
 import ../state/pond { Role }
 import ./creature { Creature }
+import ./keys
 import ./thumbnail { Thumbnail }
 
 fn keep() {
@@ -31,7 +32,7 @@ action let_tunes_go(recipe: Recipe) {
 }
 
 pub view Shelf() {
-  <div class="shelf" role="group" aria-label="Kept creatures" tabindex="-1">
+  <div class="shelf" role="group" aria-label="Kept creatures" tabindex="-1" on.keydown={keys.play_on_space(event)}>
     <button class="keep" disabled={pond.stage == 0} on.click={keep()}>
       <Icon name={icons.sprout}/>"Keep as the new tadpole"
     </button>
