@@ -38,6 +38,20 @@ test("Play makes a sound on a fresh page, through a live AudioContext", async ()
   await tab.close()
 })
 
+// The page tests let a frame pass after each click, and a browser moves the focus at that frame.
+test("Space plays at once after Keep, before the browser has drawn a frame", async () => {
+  const tab = await site.visit("", recorder)
+  await tab.run(`slide("Stage", 5)`)
+  const keepAndPressSpace = async () => {
+    control("Keep as the new tadpole").focus()
+    click("Keep as the new tadpole")
+    await wait(0)
+    document.activeElement.dispatchEvent(new KeyboardEvent("keydown", { key: " ", bubbles: true }))
+  }
+  assert.ok(await tab.run(`makesSoundWithin(30, ${keepAndPressSpace})`))
+  await tab.close()
+})
+
 test("the opening tunes go from Twinkle, Twinkle to the Ode to Joy, and then stop", async () => {
   const samples = await record("", 72, () => click("Play"))
   assert.equal(
