@@ -15,6 +15,9 @@ import ./thumbnail { Thumbnail }
 fn keep() {
   jar.keep(pond.tune, pond.maturity)
   pond.start_from_here()
+
+  // The button is now disabled, and would swallow any key until the browser's next frame.
+  Window.focus("shelf")
 }
 
 action let_go(creature: Kept) {
@@ -32,7 +35,14 @@ action let_tunes_go(recipe: Recipe) {
 }
 
 pub view Shelf() {
-  <div class="shelf" role="group" aria-label="Kept creatures" tabindex="-1" on.keydown={keys.play_on_space(event)}>
+  <div
+    id="shelf"
+    class="shelf"
+    role="group"
+    aria-label="Kept creatures"
+    tabindex="-1"
+    on.keydown={keys.play_on_space(event)}
+  >
     <button class="keep" disabled={pond.stage == 0} on.click={keep()}>
       <Icon name={icons.sprout}/>"Keep as the new tadpole"
     </button>
@@ -55,7 +65,9 @@ view KeptCreature(creature: Kept) {
       <Thumbnail tune={tune}/>
     }
     for role in Role.all {
-      <menus.MenuItem on.click={pond.replace_tune(role, tune)}>"Use as the {role.name}"</menus.MenuItem>
+      <menus.MenuItem on.click={pond.replace_tune(role, tune)}>
+        "Use as the {role.name}"
+      </menus.MenuItem>
     }
     <menus.MenuItem on.click={let_go(creature)}>"Let it go"</menus.MenuItem>
   </menus.Menu>
