@@ -7,7 +7,9 @@ import ./tune { Tune }
 
 // `creatures` has the scores of the kept creatures.
 pub fn loses_a_tune(before: Growth, after: Growth, creatures: [Text], earlier: [Recipe]) -> Bool {
-  [before.tadpole, before.frog].any(tune => not tune.notes().is_empty() and not is_elsewhere(tune, after, creatures, earlier))
+  [before.tadpole, before.frog].any(
+    tune => not tune.notes().is_empty() and not is_elsewhere(tune, after, creatures, earlier)
+  )
 }
 
 fn is_elsewhere(tune: Tune, after: Growth, creatures: [Text], earlier: [Recipe]) -> Bool {

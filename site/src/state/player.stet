@@ -91,11 +91,7 @@ task start_new_tunes {
 task start_reordered_tune {
   restart on pond.retunings
 
-  if not @is_playing {
-    @step = 0
-  } else if not @is_lingering {
-    restart_lap()
-  }
+  if not @is_playing { @step = 0 } else if not @is_lingering { restart_lap() }
 }
 
 task perform {

@@ -55,7 +55,11 @@ pub fn replace_tune(role: Role, chosen: Tune) { replace_with(with_tune(role, cho
 pub fn swap_tunes() { commit(with_tunes(@growth.frog, @growth.tadpole)) }
 
 fn with_tune(role: Role, given: Tune) -> Pond {
-  if role == :tadpole { with_tunes(given, @growth.frog) } else { with_tunes(@growth.tadpole, given) }
+  if role == :tadpole {
+    with_tunes(given, @growth.frog)
+  } else {
+    with_tunes(@growth.tadpole, given)
+  }
 }
 
 // The stages in between are all new, so the pool starts over, unless it's showing the frog.
@@ -74,7 +78,10 @@ pub fn bring_back(regrown: Growth) { replace_with(Pond { growth: regrown }) }
 fn replace_with(next: Pond) {
   is_at_risk = loses_a_tune(@growth, next.growth, jar.stored_scores(), earlier.stored_recipes())
   if is_at_risk and not set_aside(Recipe.for_growth(@growth)) {
-    toasts.show("Your tunes couldn't be kept under the pool, so they weren't replaced.", kind: :error)
+    toasts.show(
+      "Your tunes couldn't be kept under the pool, so they weren't replaced.",
+      kind: :error,
+    )
     return
   }
 
