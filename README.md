@@ -9,18 +9,6 @@ It's written in Stet, whose pages are experimental. This one has only been tried
     stet test             # runs the tests, which need Node 22.15 and Chromium
     stet test --scripts   # also listens to the built page
 
-## Questions for the owner
-
-The spec leaves these open. Each says what the page does today.
-
-1. **Should a tune that you replace outlast Undo?** A song from the songbook, Clear, Keep and Bring them back all replace what you wrote. Undo takes that back, but only for 200 steps, and not after a reload or a change in another tab. They could set the old tunes aside too, which would fill the shelf faster.
-2. **Is Smooth good enough?** It missed the best order for 8 of the 42 pairs of songs that have up to 16 changes. At worst, from The Frog Chorus to Old MacDonald, it gives 544 where 450 is possible. A wider search would slow each edit, which now takes up to 90 ms.
-3. **May two notes pass each other?** They never do, so a low and a high note that trade order can take three changes where two would do. Allowing it means proving afresh that a safe order exists.
-4. **Should Play sing the rest of a paused note?** It waits for the next note, which can be several bars away, though the pool shows the paused one as sounding.
-5. **Should a note that's written inside a long one split it?** The long one keeps its beginning and loses its end.
-6. **Should reordering during play start the lap again?** The beat goes on, so that lap may be part of one tune and part of another.
-7. **Should a link that's cut short be refused?** If the cut leaves a valid tune, it opens with a shorter frog, and says nothing.
-
 ## Using it
 
 - **Press Play,** and Twinkle, Twinkle turns into the Ode to Joy in twelve changes. After a pause inside a note, Play sings the rest of it, from the half beat where it paused.
@@ -31,7 +19,14 @@ The spec leaves these open. Each says what the page does today.
 - **Copy link** shares both tunes and the order. The browser remembers them too. Opening a link saves nothing. Once you change its tunes they become yours, and the ones that you had before wait under the pool as **Earlier tunes**.
 - **A tune that you replace is set aside.** If Keep, a song, a kept creature or Bring them back would replace a tune that's nowhere else, the old pair first goes under the pool as Earlier tunes, with its order. A tune is somewhere else if it's in the songbook, stays on either grid, is a kept creature, or is in some Earlier tunes, and an empty one needs no saving. If the browser won't store the pair, the page says so and replaces nothing. Clear, Swap and editing don't set aside the tunes that they change, and Undo leaves the shelf as it is.
 
-Changing a tune works out the changes and their order afresh, and Undo takes that back. Press `?` for the keys.
+Changing a tune works out the changes and their order afresh, and Undo takes that back. Space plays and pauses unless a control has the focus. Press `?` for the other keys.
+
+## Limits
+
+- **Smooth may miss the very best order** once there are more than six changes. From The Frog Chorus to Old MacDonald, it gives a roughness of 544 where 450 is possible.
+- **Matched notes don't pass each other,** so a low and a high note that trade order can take three changes where two would do.
+- **A note that's written inside a long one doesn't split it.** The long one keeps its beginning and loses its end.
+- **A link that's cut short opens if what's left can be read.** It may have a shorter frog, and the page doesn't say so.
 
 ## The rules
 
@@ -55,6 +50,7 @@ These are proved too. Each proof stops where the right-hand column begins.
 | Smooth never raises the roughness figure | That the figure is the sum of the squares of each stage's leaps and silences, and that Smooth finds the least with up to six changes. With more, it may miss the very best order |
 | A kept stage is exactly the new tadpole, and the frog stays as it was. If the same changes are left, they keep their order, and otherwise they're smoothed | That the creature is saved, and that other tabs don't lose it |
 | A tune that's written as text reads back exactly. A saved or shared pair comes back with the same changes in the same order | That the text gets through the address and the browser's storage unchanged |
+| A tune counts as being in some Earlier tunes just when bringing them back would give it | The other places where it counts, and that a pair is set aside just when a tune would be lost |
 | Writing a note gives that note and just what's left of the old ones. One that it overlaps keeps its part before the new note, or if it has none, its part after | Which note a key or a drag writes |
 | A letter harms no note behind the cursor, and leaves the cursor just past its own, so Backspace takes back that note alone | Which key does which, and the pitch that a letter stands for |
 | A drag leaves alone every note but the one that's held and those that it lands on. A click on a note erases just that note | Which cell and note are under the pointer |
@@ -63,9 +59,12 @@ The rest is **only tested:**
 
 - The page draws, describes and plays the stage that it's at.
 - Nothing that's done with a link loses your own tunes or their order.
+- Keep, a song, a kept creature and Bring them back never lose a tune that's on a grid, even after a reload.
+- Unless you're lingering, reordering never makes a lap that's part of one tune and part of another.
+- A note that the pool shows as sounding has been sent to the speaker, even after a pause inside it.
 - Each button, key and gesture hands the right tune, note or stage to the proved code.
 - Each note is sent to the speaker on time and for its length, and never before the speaker has been woken.
-- The sound has the right pitches, lengths and rests, doesn't clip, and stops at Pause. test/sound.mjs records the built page in Chromium, and writes down the notes from the samples. No test can say whether the voice is pleasant.
+- The sound has the right pitches, lengths and rests, doesn't clip, stops at Pause, and takes up a paused note at Play. test/sound.mjs records the built page in Chromium, and writes down the notes from the samples. No test can say whether the voice is pleasant.
 
 That a stage or a dragged row is within the list is **checked at run time,** wherever it isn't proved.
 
