@@ -12,12 +12,20 @@ It's written in Stet, whose pages are experimental. This one has only been tried
 ## Using it
 
 - **Press Play,** and Twinkle, Twinkle turns into the Ode to Joy in twelve changes. After a pause inside a note, Play sings the rest of it, from the half beat where it paused.
-- **Write your own tunes** on the two grids, by drawing or by typing the letters A to G, or take them from the songbook. A tune has up to four bars in half beats, on the white keys from G3 to E5. A note that's written over others cuts them back. Clear puts that grid's cursor back on C4 at the first beat.
+- **Write your own tunes** on the two grids, by drawing or by typing the letters A to G, or take them from the songbook. A tune has up to four bars in half beats, on the 22 keys from G3 to E5, in equal temperament with A4 at 440 Hz. A note that's written over others cuts them back. Clear puts that grid's cursor back on C4 at the first beat.
+- **Black keys** is Off, Sharps or Flats. The last two give both grids a row for each black key, and say how those are named everywhere. D♯4 and E♭4 are one pitch, so choosing changes no note, and isn't a step for Undo. Off can't be chosen while either tune has a black key, and moves a cursor on a black row to the white key below.
+- **Type `#` or `+`** to raise the note that Backspace would take back by a semitone, and `-` to lower it. A letter writes the nearest white key of that name, or the lower of two that are as near.
 - **Linger** repeats the stage that you're at. The slider and the list go to any other. If you write or reorder while it plays, a note that lands under the swimmer partway through isn't sung, or shown as sounding, until the next lap.
 - **Reorder the changes** by dragging them, or with Smooth, Start to end and Shuffle. If one change makes room for another, it stays ahead of it. A reordering leaves the pool at the stage that it has reached, and so do its Undo and Redo. If that stage's tune changes, its lap starts again, whether it's playing or paused. A lingering lap that's playing keeps its beat.
 - **Keep as the new tadpole** starts from the current stage. The changes that are left keep their order, unless its notes now match the frog's another way, and then they're smoothed afresh. It also saves that creature under the pool, to use as either tune later.
 - **Copy link** shares both tunes and the order. The browser remembers them too. Opening a link saves nothing. Once you change its tunes they become yours, and the ones that you had before wait under the pool as **Earlier tunes**.
 - **A tune that you replace is set aside.** If Keep, a song, a kept creature or Bring them back would replace a tune that's nowhere else, the old pair first goes under the pool as Earlier tunes, with its order. A tune is somewhere else if it's in the songbook, stays on either grid, is a kept creature, or is in some Earlier tunes, and an empty one needs no saving. If the browser won't store the pair, the page says so and replaces nothing. Clear, Swap and editing don't set aside the tunes that they change, and Undo leaves the shelf as it is.
+
+If a black key reaches a grid while Black keys is Off, it goes to Sharps. It goes to Flats when you type `-`, choose Twinkle in Minor, or open a link whose first black key is a flat. Undo, Redo and the shelf always give Sharps, since a tune doesn't remember how it was spelled. The browser remembers the choice, and other tabs follow it, except to Off while they show a black key. A move that a link caused is only saved once you choose, or change the tunes.
+
+A link may spell a black key as `C#4` or `Db4`, and Copy link uses the names that are showing. In an address, `#` has to be written `%23`. `E#`, `B#`, `Cb` and `Fb` can't be read.
+
+Roughness and nearness are counted in white keys, with a black key halfway between its neighbors, so the roughness may end in ½.
 
 Changing a tune works out the changes and their order afresh, and Undo takes that back. Space plays and pauses unless a control has the focus. Press `?` for the other keys.
 
@@ -34,7 +42,7 @@ These are **proved** for any two tunes and any order that the page allows. They'
 
 - The first and last stages are exactly the two tunes.
 - Neighboring stages differ by the one change that's listed between them, and by nothing else.
-- Each change is small. It adds or removes one note, or shifts one by at most a fifth (four white keys) in pitch, and two beats in start and in length.
+- Each change is small. It adds or removes one note, or shifts one by at most a fifth (seven semitones) in pitch, and two beats in start and in length.
 - A note that's in both tunes, with the same pitch, start and length, is in every stage. No stage has a note that's in neither.
 - No stage has two notes that sound at once, or a note of zero length.
 
