@@ -72,6 +72,14 @@ test("the tadpole and the frog both sing every pitch in tune, and keep the rests
   assert.equal(transcribe(samples, 120, 32, 32), `${scale} -:3 G3:1`)
 })
 
+test("they both sing every black key in tune, between its neighbors", async () => {
+  const keys = "G3 G#3 A3 A#3 B3 C4 C#4 D4 D#4 E4 F4 F#4 G4 G#4 A4 A#4 B4 C5 C#5 D5 D#5 E5".split(" ")
+  const scale = keys.map(key => `${key}:1`).join(" ")
+  const samples = await record(link(scale, `${scale} -:1 G#3:1`), 13, playSlowly)
+  assert.equal(transcribe(samples, 120, 0, 24), `${scale} -:2`)
+  assert.equal(transcribe(samples, 120, 24, 24), `${scale} -:1 G#3:1`)
+})
+
 test("only the frog's voice is reedy, and only its new note sparkles", async () => {
   const samples = await record(link("E4:2", "E4:2 -:2 E4:2"), 5, playSlowly)
   const began = firstSound(samples)

@@ -98,7 +98,7 @@ test "the slowest and fastest tempos are kept, with a pulse on beats one and thr
   tab.click("Play")
   wait(10s)
   expect performance()
-    == [sung(3, 0.0, beat), sung(4, 3.0 * beat, beat / 2.0), sung(3, 4.0 * beat, beat)]
+    == [sung(5, 0.0, beat), sung(7, 3.0 * beat, beat / 2.0), sung(5, 4.0 * beat, beat)]
   pulses = Speaker.pulse.calls.map(call => call.args)
   expect pulses.map(pulse => (((pulse.time - pulses[0].time) / beat).round_to(3), pulse.is_strong))
     == [(0.0, true), (2.0, false), (4.0, true), (6.0, false)]

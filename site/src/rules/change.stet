@@ -3,7 +3,8 @@ import ./note { Note, step_count }
 import ./tune { Tune }
 
 // A shift moves a note by at most a fifth, and its start and its length by at most two beats.
-const farthest_shift = 4
+const semitones_in_a_fifth = 7
+const steps_in_two_beats = 4
 
 // At worst, a note is removed and another added at every step.
 pub const most_changes = 2 * step_count
@@ -35,17 +36,17 @@ pub fn Change.start(self) -> Int {
 
 // Two notes are related if they're near enough for one to be heard as a shift of the other.
 pub fn are_related(a: Note, b: Note) -> Bool {
-  (a.pitch - b.pitch).abs() <= farthest_shift
-    and (a.start - b.start).abs() <= farthest_shift
-    and (a.length - b.length).abs() <= farthest_shift
+  (a.pitch - b.pitch).abs() <= semitones_in_a_fifth
+    and (a.start - b.start).abs() <= steps_in_two_beats
+    and (a.length - b.length).abs() <= steps_in_two_beats
 }
 
-// A shift changes something, but by no more than a fifth, which is four white keys, or two beats,
+// A shift changes something, but by no more than a fifth, which is seven semitones, or two beats,
 // which are four steps. This has its own numbers, so that it holds `are_related` to them.
 pub spec fn is_small(change: Change) -> Bool {
   :shift(from, to) = change else return true
   from != to
-    and -4 <= to.pitch - from.pitch <= 4
+    and -7 <= to.pitch - from.pitch <= 7
     and -4 <= to.start - from.start <= 4
     and -4 <= to.length - from.length <= 4
 }

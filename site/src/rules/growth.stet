@@ -76,12 +76,12 @@ pub fn Growth.with_change_moved(self, from: Int, to: Int) -> Growth {
 // The search can miss the best order, so one that someone found by hand is kept if it's smoother.
 pub fn Growth.smoothed(self) -> Growth {
   claim is_reordering(result, self)
-  claim result.roughness() <= @roughness()
+  claim result.roughness_in_quarters() <= @roughness_in_quarters()
   claim never panics
   claim terminates
 
   found = @following(smoothing.smooth_order(@tadpole, @changes, @lap_steps()))
-  if found.roughness() < @roughness() { found } else { self }
+  if found.roughness_in_quarters() < @roughness_in_quarters() { found } else { self }
 }
 
 // Makes a stage the new tadpole. Its notes are matched with the frog's afresh, which now and then
@@ -105,12 +105,12 @@ pub fn Growth.from_stage(self, stage: Int) -> Growth {
   if kept.changes == rest { kept } else { regrown.smoothed() }
 }
 
-pub fn Growth.roughness(self) -> Int {
+pub fn Growth.roughness_in_quarters(self) -> Int {
   claim never panics
   claim terminates
 
   lap_steps = @lap_steps()
-  @stages.sum(stage => smoothing.roughness(stage, lap_steps))
+  @stages.sum(stage => smoothing.roughness_in_quarters(stage, lap_steps))
 }
 
 pub spec fn is_reordering(a: Growth, b: Growth) -> Bool {

@@ -52,8 +52,8 @@ fn expect_rules(growth: Growth, tadpole: Tune, frog: Tune) {
       :remove(note) => { expect gone == [note] and new.is_empty() }
       :shift(from, to) => {
         expect gone == [from] and new == [to]
-        moves = [to.pitch - from.pitch, to.start - from.start, to.length - from.length]
-        expect moves.all(move => move.abs() <= 4)
+        expect (to.pitch - from.pitch).abs() <= 7
+        expect [to.start - from.start, to.length - from.length].all(move => move.abs() <= 4)
       }
     }
   }
@@ -100,5 +100,5 @@ test "a stage that's kept is no farther from the frog than it was" (seed: u32, o
 
 test "a kept stage whose notes are matched another way still gets a smooth order" {
   kept = Growth(Song.ode_to_joy.tune(), Song.korobeiniki.tune()).smoothed().from_stage(7)
-  expect kept.roughness() == kept.smoothed().roughness()
+  expect kept.roughness_in_quarters() == kept.smoothed().roughness_in_quarters()
 }

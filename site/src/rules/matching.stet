@@ -2,6 +2,7 @@
 import ./change {
   Change, any_gives, any_takes, are_in_safe_order, are_related, connect, is_small, most_changes,
 }
+import ./keyboard { height }
 import ./note { Note, step_count }
 import ./tune { Tune, are_in_sequence }
 
@@ -153,7 +154,10 @@ fn choose(kind: Kind, extra_cost: Int, next: Choice) -> Choice {
   Choice { kind, cost: cost_of_a_change + extra_cost + next.cost }
 }
 
-// A move in time disturbs a tune most, and a new length disturbs it least.
+// A move in time disturbs a tune most, and a new length disturbs it least. A white key is two
+// units of height.
 fn distance(a: Note, b: Note) -> Int {
-  4 * (a.start - b.start).abs() + 2 * (a.pitch - b.pitch).abs() + (a.length - b.length).abs()
+  4 * (a.start - b.start).abs()
+    + (height(a.pitch) - height(b.pitch)).abs()
+    + (a.length - b.length).abs()
 }

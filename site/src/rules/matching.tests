@@ -29,6 +29,26 @@ test "of two related notes, the nearer one is matched" {
     == [:shift(note_of("-:2 G4:2"), note_of("-:2 F4:2")), :remove(note_of("C4:2"))]
 }
 
+test "a shift goes from a semitone to seven, whichever keys those are" {
+  (from, to) = each(("E4:8", "D#4:8"), ("B3:8", "F#4:8"), ("A#3:8", "F4:8"), ("G#4:8", "C#4:8"))
+  expect changes(from, to) == [:shift(note_of(from), note_of(to))]
+}
+
+test "eight semitones are too far for a shift, even if they're four and a half white keys" {
+  expect changes("C4:8", "G#4:8") == [:remove(note_of("C4:8")), :add(note_of("G#4:8"))]
+}
+
+// Each note is as far from the new one in time. In the first two, they're as far in semitones too.
+test "the nearer note is found in white keys, with a black key halfway" {
+  (from, to, matched) = each(
+    ("E4:2 F#4:2", "-:1 F4:2", "-:2 F#4:2"),
+    ("F#4:2 E4:2", "-:1 F4:2", "F#4:2"),
+    ("C4:2 D#4:2", "-:1 D4:2", "-:2 D#4:2"),
+    ("C#4:2 E4:2", "-:1 D4:2", "C#4:2"),
+  )
+  expect changes(from, to).has(:shift(note_of(matched), note_of(to)))
+}
+
 test "a row of notes that slides along is moved from its leading end" {
   (early, late) = ("C4:2 D4:2 E4:2", "-:1 C4:2 D4:2 E4:2")
   expect changes(early, late).filter_map(change => change.taken()?.start) == [4, 2, 0]

@@ -6,12 +6,17 @@ import ./tune { Tune, are_in_sequence }
 part proofs/notation
 
 const pitch_names: [Str; pitch_count] = [
-  "G3", "A3", "B3", "C4", "D4", "E4", "F4", "G4", "A4", "B4", "C5", "D5", "E5",
+  "G3", "G#3", "A3", "A#3", "B3", "C4", "C#4", "D4", "D#4", "E4", "F4", "F#4", "G4", "G#4", "A4",
+  "A#4", "B4", "C5", "C#5", "D5", "D#5", "E5",
 ]
 
-pub fn pitch_name(pitch: Pitch) -> Text { pitch_names[pitch] }
+pub fn pitch_name(pitch: Pitch) -> Text { pitch_names[pitch].replace("#", "♯") }
 
-pub fn pitch_letter(pitch: Pitch) -> Text { pitch_names[pitch].first_bytes(1) }
+// The name without its octave, such as "C" or "F♯".
+pub fn pitch_letter(pitch: Pitch) -> Text {
+  name = pitch_name(pitch)
+  name.first_bytes(name.size - 1)
+}
 
 pub fn write(tune: Tune) -> Text {
   claim spells(result, tune)
@@ -24,7 +29,7 @@ pub fn write(tune: Tune) -> Text {
     invariant words + words_for(notes[at..], step) == words_for(notes, 0)
 
     if note.start > step { words.push("-:{note.start - step}") }
-    words.push("{pitch_name(note.pitch)}:{note.length}")
+    words.push("{pitch_names[note.pitch]}:{note.length}")
     step = note.end()
   }
 

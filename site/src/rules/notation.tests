@@ -1,7 +1,7 @@
 import ./samples { random_tune }
 
 expect parse("G3:2 -:1 E5:29")?.notes()
-  == [Note { start: 0, length: 2, pitch: 0 }, Note { start: 3, length: 29, pitch: 12 }]
+  == [Note { start: 0, length: 2, pitch: 0 }, Note { start: 3, length: 29, pitch: 21 }]
 
 expect parse("") == Tune()
 

@@ -3,11 +3,11 @@
 pub const steps_per_beat = 2
 pub const steps_per_bar = 8
 pub const step_count = 32
-pub const pitch_count = 13
+pub const pitch_count = 22
 
 pub type Step = Int where 0 <= it < step_count
 
-// Pitches count the white keys of a piano, upward from the G below middle C.
+// Pitches count semitones, upward from the G below middle C.
 pub type Pitch = Int where 0 <= it < pitch_count
 
 // No note has a length of zero, or runs off the end of the grid.

@@ -82,7 +82,7 @@ proof fn order_reads_back(changes: [Change], matched: [Change]) {
   claim parse_order(write_order(changes, matched), matched) == changes
 }
 
-// Of the characters that a recipe is written with, only the space is special in an address.
+// Of the characters that a recipe is written with, only the space and # are special in an address.
 pub fn Recipe.query(self) -> Text {
-  "?tadpole={@tadpole}&frog={@frog}&order={@order}".replace(" ", "+")
+  "?tadpole={@tadpole}&frog={@frog}&order={@order}".replace(" ", "+").replace("#", "%23")
 }

@@ -11,8 +11,11 @@ test "a recipe gives back the same growth, in the same order" (seed: u32, other_
 
 test "a link has no character that an address would change" (seed: u32, other_seed: u32) {
   recipe = Recipe.for_growth(Growth(random_tune(seed), random_tune(other_seed)))
-  for text in [recipe.tadpole, recipe.frog, recipe.order] {
-    expect text.bytes.all(byte => byte is 'A'..='G' | '0'..='9' | ':' | '-' | ' ')
+  parts = recipe.query().split('&').list()
+  expect parts.size == 3
+  for part in parts {
+    value = (part.cut('=').1 else "?").replace("%23", "")
+    expect value.bytes.all(byte => byte is 'A'..='G' | '0'..='9' | ':' | '-' | '+')
   }
 }
 

@@ -1,7 +1,8 @@
 // Looks for the order of changes that makes the tunes along the way smoothest. It only proposes an
 // order, so none of the page's rules depends on it.
 import ./change { Change, any_takes, are_in_safe_order, most_changes }
-import ./note { Note, pitch_count, step_count }
+import ./keyboard { height, top_height }
+import ./note { Note, step_count }
 import ./tune { Tune }
 
 part proofs/smoothing
@@ -13,21 +14,23 @@ const beam_width = 20
 pub type LapSteps = Int where 1 <= it <= step_count
 
 // No note or tune is rougher than these, which shows that adding them up can't overflow.
-const roughest_note = pitch_count * pitch_count + step_count * step_count
+const roughest_note = top_height * top_height + 4 * step_count * step_count
 const roughest_tune = roughest_note * step_count
 
 // A tune is rough if it has wide leaps or long holes. Each is squared, so that one big one counts
 // for more than several small ones. The tune repeats, so its last note leads to its first.
-pub fn roughness(tune: Tune, lap_steps: LapSteps) -> Int {
+// Leaps are counted in white keys and holes in steps. A leap may end in a half, so this works with
+// twice each, and gives the roughness in quarters.
+pub fn roughness_in_quarters(tune: Tune, lap_steps: LapSteps) -> Int {
   claim 0 <= result <= roughest_tune
 
   notes = tune.notes()
-  if notes.is_empty() { return lap_steps * lap_steps }
+  if notes.is_empty() { return 4 * lap_steps * lap_steps }
   var total = 0
   for at, note in notes {
     next = notes[(at + 1) % notes.size]
-    leap = next.pitch - note.pitch
-    hole = (next.start - note.end()).floor_mod(lap_steps)
+    leap = height(next.pitch) - height(note.pitch)
+    hole = 2 * (next.start - note.end()).floor_mod(lap_steps)
     total += leap * leap + hole * hole
   }
 
@@ -116,7 +119,12 @@ fn branches(routes: [Route], lap_steps: LapSteps) -> List<Branch> {
       invariant (at == 0 and tried == 0) or not found.is_empty()
 
       tune = try_change(route.tune, change) else continue
-      found.push(Branch { route: at, change, tune, cost: route.cost + roughness(tune, lap_steps) })
+      found.push(Branch {
+        route: at,
+        change,
+        tune,
+        cost: route.cost + roughness_in_quarters(tune, lap_steps),
+      })
     }
   }
 

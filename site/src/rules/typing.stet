@@ -1,13 +1,12 @@
 // What the keys do to a tune and to the cursor on its grid.
+import ./keyboard { height, middle_c, row_of, white_keys }
 import ./notation { pitch_letter }
-import ./note { Note, Pitch, Step, pitch_count, step_count, steps_per_beat }
+import ./note { Note, Pitch, Step, step_count, steps_per_beat }
 import ./tune { Tune }
 import ./writing { Cell, replaced, written_over }
 
 // The cursor is on a cell, or else just past the last step, once that has been typed on.
 pub data Cursor { step: Int, pitch: Pitch } where 0 <= step <= step_count
-
-const middle_c = 3
 
 pub const fresh_cursor = Cursor { step: 0, pitch: middle_c }
 
@@ -46,23 +45,23 @@ table arrow(key: Str) -> (Int, Int)? {
   else         => none
 }
 
+// Of two that are equally near, it takes the lower.
 fn nearest_pitch(letter: Str, near: Pitch) -> Pitch? {
-  named = List
-    .filled_by(pitch_count, pitch => Pitch(pitch))
-    .filter(pitch => pitch_letter(pitch) == letter)
-  named.min_by(pitch => (pitch - near).abs())
+  named = white_keys.filter(pitch => pitch_letter(pitch) == letter)
+  named.min_by(pitch => (height(pitch) - height(near)).abs())
 }
 
 // This never takes the cursor past the last step, though it may leave it there.
 fn Draft.move_cursor(edit self, across: Int, up: Int) {
   @cursor.step = (@cursor.step + across).clamp(0, max(@cursor.step, step_count - 1))
-  @cursor.pitch = (@cursor.pitch + up).clamp(0, pitch_count - 1)
+  @cursor.pitch = white_keys.get(row_of(@cursor.pitch) + up) else @cursor.pitch
 }
 
 // Stretches or raises the note in the cursor's column, and keeps the cursor on it.
 fn Draft.reshape(edit self, longer: Int, higher: Int) {
   note = @tune.note_at(@cursor.step) else return
-  reshaped = Note.on_grid(note.start, note.length + longer, note.pitch + higher) else return
+  pitch = white_keys.get(row_of(note.pitch) + higher) else return
+  reshaped = Note.on_grid(note.start, note.length + longer, pitch) else return
   @tune = replaced(@tune, note, reshaped)
   @cursor = Cursor.on(reshaped)
 }

@@ -2,7 +2,7 @@ import ./samples { tune_of }
 
 // Starts at middle C on the first step. A + before a key holds Shift.
 fn typed(tune: Str, keys: Str) -> Text {
-  var draft = Draft { tune: tune_of(tune), cursor: Cursor { step: 0, pitch: 3 } }
+  var draft = Draft { tune: tune_of(tune), cursor: fresh_cursor }
   for key in keys.words() {
     _ = draft.press(key.strip_prefix("+") else key, key.starts_with("+"))
   }

@@ -15,6 +15,12 @@ pub fn place(step: Int) -> Text {
   "bar {step / steps_per_bar + 1}, beat {step % steps_per_bar / steps_per_beat + 1}{half}"
 }
 
+// No roughness ends in just a quarter.
+pub fn roughness(quarters: Int) -> Text {
+  whole = (quarters / 4).with_commas()
+  if quarters % 4 == 0 { whole } else if quarters < 4 { "½" } else { "{whole}½" }
+}
+
 pub fn pitches(tune: Tune) -> Text {
   names = tune.notes().map(note => pitch_name(note.pitch))
   if names.is_empty() { "no notes" } else { names.join(" ") }

@@ -2,6 +2,7 @@ import ./samples { note_of }
 
 expect [1, 2, 3, 4].map(beats) == ["½ beat", "1 beat", "1½ beats", "2 beats"]
 expect [0, 7, 10].map(place) == ["bar 1, beat 1", "bar 1, beat 4½", "bar 2, beat 2"]
+expect [0, 2, 4, 154, 4938].map(roughness) == ["0", "½", "1", "38½", "1,234½"]
 
 test "a change is described in full" {
   (low, high) = (note_of("C4:1"), note_of("-:2 E4:4"))

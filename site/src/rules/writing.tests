@@ -17,9 +17,9 @@ test "a note that has gone isn't replaced" {
 
 // Drags through some steps at the pitch of G4, in the tune "C4:2 D4:2".
 fn dragged(grip: Grip, steps: [Int]) -> Text {
-  first = Cell { step: steps[0], pitch: 7 }
+  first = Cell { step: steps[0], pitch: 12 }
   var gesture = Gesture { grip, from: first, to: first }
-  for step in steps { gesture.move_to(Cell { step, pitch: 7 }) }
+  for step in steps { gesture.move_to(Cell { step, pitch: 12 }) }
 
   notation.write(gesture.finish(tune_of("C4:2 D4:2")))
 }

@@ -1,4 +1,5 @@
 // All of the page's sound goes through this port, so that a test can listen to it.
+import ../rules/keyboard { concert_a }
 import ../rules/note { Pitch, pitch_count }
 
 // The voice goes from a tadpole's bubble to a frog's croak as the maturity goes from 0 to 1. A note
@@ -18,9 +19,7 @@ pub port Speaker {
 
 pub fn now() -> F64 { F64(Clock.monotonic_micros()) / 1_000_000.0 }
 
-const semitones_above_a4: [Int; pitch_count] = [-14, -12, -10, -9, -7, -5, -4, -2, 0, 2, 3, 5, 7]
-
-pub fn frequency(pitch: Pitch) -> F64 { 440.0 * (F64(semitones_above_a4[pitch]) / 12.0).exp2() }
+pub fn frequency(pitch: Pitch) -> F64 { 440.0 * (F64(pitch - concert_a) / 12.0).exp2() }
 
 expect List.filled_by(pitch_count, pitch => frequency(pitch).to_fixed(0)).join(" ")
-  == "196 220 247 262 294 330 349 392 440 494 523 587 659"
+  == "196 208 220 233 247 262 277 294 311 330 349 370 392 415 440 466 494 523 554 587 622 659"

@@ -44,7 +44,7 @@ pub view ChangeList() {
         tabindex="0"
         data-tip="The leaps and silences of every stage, added up. Lower is smoother."
       >
-        "Roughness {pond.growth.roughness().with_commas()}"
+        "Roughness {words.roughness(pond.growth.roughness_in_quarters())}"
       </span>
     </header>
     <fieldset class="orders" aria-label="Put the changes in order" disabled={@changes.size < 2}>

@@ -1,6 +1,7 @@
 // Where things go in the pool. Time runs clockwise from the top, and higher notes lie farther out.
 import math { tau }
 import ../rules/growth { Growth }
+import ../rules/keyboard { height }
 import ../rules/note { Note }
 
 pub const inner_radius = 116.0
@@ -19,8 +20,8 @@ pub type Ring { lap_steps: Int, middle_pitch: F64, pitch_spacing: F64 }
 
 // Spreads out the pitches that the two tunes use, so that every stage is drawn to the same scale.
 pub fn Ring.new(growth: Growth) -> Ring {
-  pitches = (growth.tadpole.notes() + growth.frog.notes()).map(note => note.pitch)
-  (low, high) = (F64(pitches.min() else 0), F64(pitches.max() else 0))
+  pitches = (growth.tadpole.notes() + growth.frog.notes()).map(note => height(note.pitch))
+  (low, high) = (F64(pitches.min() else 0) / 2.0, F64(pitches.max() else 0) / 2.0)
   Ring {
     lap_steps: growth.lap_steps(),
     middle_pitch: (low + high) / 2.0,
@@ -31,7 +32,8 @@ pub fn Ring.new(growth: Growth) -> Ring {
 pub fn Ring.angle(self, step: F64) -> F64 { tau * step / F64(@lap_steps) }
 
 fn Ring.radius(self, note: Note) -> F64 {
-  (inner_radius + outer_radius) / 2.0 + (F64(note.pitch) - @middle_pitch) * @pitch_spacing
+  (inner_radius + outer_radius) / 2.0
+    + (F64(height(note.pitch)) / 2.0 - @middle_pitch) * @pitch_spacing
 }
 
 pub fn point_at(angle: F64, radius: F64) -> Point {

@@ -1,6 +1,7 @@
 // The paper that a tune is written on, and where things go on it.
+import ../rules/keyboard { row_of, white_keys }
 import ../rules/notation { pitch_letter, pitch_name }
-import ../rules/note { Note, pitch_count, step_count, steps_per_bar, steps_per_beat }
+import ../rules/note { Note, Pitch, step_count, steps_per_bar, steps_per_beat }
 import ../rules/typing { Cursor }
 import ../rules/writing { Cell }
 
@@ -12,10 +13,10 @@ const row_height = 19
 const grip_width = 6
 
 pub const width = margin + step_count * step_width
-pub const height = pitch_count * row_height
+pub const height = white_keys.size * row_height
 
 fn left_of(step: Int) -> Int { margin + step * step_width }
-fn top_of(pitch: Int) -> Int { (pitch_count - 1 - pitch) * row_height }
+fn top_of(pitch: Pitch) -> Int { (white_keys.size - 1 - row_of(pitch)) * row_height }
 
 // A pointer's place on the sheet, at whatever size that's drawn.
 pub type Spot { x: F64, y: F64 }
@@ -27,8 +28,8 @@ pub fn Spot.new(event: PointerEvent) -> Spot {
 
 pub fn Spot.nearest_cell(self) -> Cell {
   step = ((@x - F64(margin)) / F64(step_width)).floor().to_int_clamped(0, step_count - 1)
-  row = (@y / F64(row_height)).floor().to_int_clamped(0, pitch_count - 1)
-  Cell { step, pitch: pitch_count - 1 - row }
+  row = (@y / F64(row_height)).floor().to_int_clamped(0, white_keys.size - 1)
+  Cell { step, pitch: white_keys[white_keys.size - 1 - row] }
 }
 
 pub fn Spot.is_in_margin(self) -> Bool { @x < F64(margin) }
@@ -36,7 +37,7 @@ pub fn Spot.is_at_end_of(self, note: Note) -> Bool { @x >= F64(left_of(note.end(
 
 // The bars that neither tune reaches aren't played, so they're shaded.
 pub view Paper(lap_steps: Int) {
-  for pitch in 0..pitch_count {
+  for pitch in white_keys {
     <g class="pitch-row" class.tonic={pitch_letter(pitch) == "C"}>
       <rect x={margin} y={top_of(pitch)} width={width - margin} height={row_height - 1}/>
       <text x={margin - 5} y={top_of(pitch) + 13}>{pitch_name(pitch)}</text>

@@ -1,11 +1,12 @@
-import ../rules/note { Note, pitch_count, step_count }
+import ../rules/keyboard { height, top_height }
+import ../rules/note { Note, step_count }
 import ../rules/tune { Tune }
 
 // A tiny picture of a tune, which may pick out a note that's come and one that's gone.
 pub view Thumbnail(tune: Tune, come: Note? = none, gone: Note? = none) {
   <svg
     class="thumbnail"
-    viewBox="-1 -2 {step_count + 2} {pitch_count + 3}"
+    viewBox="-1 -2 {step_count + 2} {top_height / 2 + 4}"
     preserveAspectRatio="none"
     aria-hidden="true"
   >
@@ -16,5 +17,5 @@ pub view Thumbnail(tune: Tune, come: Note? = none, gone: Note? = none) {
 }
 
 fn dash(note: Note) -> Text {
-  "M {note.start} {pitch_count - 1 - note.pitch} h {F64(note.length) - 0.25}"
+  "M {note.start} {F64(top_height - height(note.pitch)) / 2.0} h {F64(note.length) - 0.25}"
 }

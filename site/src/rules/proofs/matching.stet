@@ -2,7 +2,7 @@
 part of matching
 
 // The most that `distance` gives for related notes.
-const greatest_distance = 28
+const greatest_distance = 29
 
 // The fewest changes that finish the job, when this many notes of each list are dealt with.
 spec fn fewest_changes(leaving: [Note], arriving: [Note], left: Int, arrived: Int) -> Int {

@@ -1,0 +1,32 @@
+// Which pitches are black keys, and how far apart any two lie.
+import ./note { Pitch, pitch_count }
+
+pub const middle_c = 5
+pub const concert_a = 14
+
+// A height counts halves of a white key, since a black key lies halfway between its neighbors.
+const heights: [Int; pitch_count] = [
+  0, 1, 2, 3, 4, 6, 7, 8, 9, 10, 12, 13, 14, 15, 16, 17, 18, 20, 21, 22, 23, 24,
+]
+
+pub const top_height = 24
+
+pub fn height(pitch: Pitch) -> Int {
+  claim 0 <= result <= top_height
+
+  heights[pitch]
+}
+
+pub fn is_black(pitch: Pitch) -> Bool { height(pitch) % 2 == 1 }
+
+pub const white_keys: List<Pitch> =
+  List.filled_by(pitch_count, pitch => Pitch(pitch)).filter(pitch => not is_black(pitch))
+
+// The row of a grid that a pitch is in, counted from the bottom.
+pub fn row_of(pitch: Pitch) -> Int { height(pitch) / 2 }
+
+// A fifth was four white keys before there were black ones, and between white keys it still is.
+pub proof fn a_fifth_is_four_white_keys(low: Pitch, high: Pitch) {
+  require not is_black(low) and not is_black(high)
+  claim (high - low <= 7) == (height(high) - height(low) <= 2 * 4)
+}
