@@ -45,7 +45,7 @@ fn performance() -> List<Text> {
 }
 
 fn sung(pitch: Int, start: F64, length: F64) -> Text {
-  "{notation.pitch_name(pitch)} at {start.round_to(3)} for {length.round_to(3)}"
+  "{notation.pitch_name(pitch, :sharps)} at {start.round_to(3)} for {length.round_to(3)}"
 }
 
 test "every note of every stage of the opening tunes is sung, on time and for its length" {
@@ -175,7 +175,7 @@ test "after a pause at any step, Play sings just what's left of that step's note
     sung_before = tones().size
     tab.click("Play")
     expect tones()[sung_before..]
-        .map(tone => "{notation.pitch_name(tone.pitch)} {tone.seconds}")
+        .map(tone => "{notation.pitch_name(tone.pitch, :sharps)} {tone.seconds}")
         .join(", ")
       == rest
     expect shown_as_sounding(tab) == rest.first_bytes(1)
@@ -189,7 +189,7 @@ fn shown_as_sounding(tab: BrowserTab) -> Text { tab.texts(css(".pool .sounding")
 fn being_sung() -> Text {
   call = Speaker.sing.calls.last() else return ""
   is_over = call.args.time + call.args.tone.seconds <= speaker.now()
-  if is_over { "" } else { notation.pitch_letter(call.args.tone.pitch) }
+  if is_over { "" } else { notation.pitch_letter(call.args.tone.pitch, :sharps) }
 }
 
 test "whatever is pressed during play, a note that the pool shows as sounding is being sung" {

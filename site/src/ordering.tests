@@ -186,7 +186,7 @@ test "however the order changes, the lap starts again just when its tune does, u
   rest = pool_notes(tab).words().list()[first..].join(" ")
   if is_paused { tab.click("Play") }
   wait(if starts_again { 3900ms } else { 2700ms })
-  expect tones()[sung..].map(tone => pitch_name(tone.pitch)).join(" ") == rest
+  expect tones()[sung..].map(tone => pitch_name(tone.pitch, :sharps)).join(" ") == rest
 }
 
 test "a tune that's being heard once starts again when another tab reorders, and still plays once" {

@@ -36,7 +36,9 @@ fn expect_awake() { expect not Speaker.wake.calls.is_empty() }
 
 pub fn tones() -> List<Tone> { Speaker.sing.calls.map(call => call.args.tone) }
 
-pub fn heard() -> Text { tones().map(tone => pitch_name(tone.pitch)).join(" ") }
+pub fn heard() -> Text {
+  tones().map(tone => pitch_name(tone.pitch, :sharps)).join(" ")
+}
 
 // At this tempo a bar takes two seconds.
 pub fn play_slowly(tab: BrowserTab) {

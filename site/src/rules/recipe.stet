@@ -4,20 +4,21 @@ import json { Json }
 import ./change { Change }
 import ./growth { Growth }
 import ./matching { changes_between }
-import ./notation
+import ./notation { Spelling }
 import ./tune { Tune }
 
 // The order has the place of each change in the list that matching gives.
 pub data Recipe { tadpole: Text, frog: Text, order: Text = "" }
 pub Recipe is Json
 
-pub fn Recipe.for_growth(growth: Growth) -> Recipe {
+// Only a link is given a spelling, so that equal growths are saved as equal recipes.
+pub fn Recipe.for_growth(growth: Growth, spelling: Spelling = :sharps) -> Recipe {
   claim never panics
   claim terminates
 
   Recipe {
-    tadpole: notation.write(growth.tadpole),
-    frog: notation.write(growth.frog),
+    tadpole: notation.write_with(growth.tadpole, spelling),
+    frog: notation.write_with(growth.frog, spelling),
     order: write_order(growth.changes, Growth(growth.tadpole, growth.frog).changes),
   }
 }
@@ -42,14 +43,14 @@ pub fn Recipe.has(self, tune: Tune) -> Bool {
 
 // A growth that's saved or shared comes back with the same tunes, and its changes in the same
 // order.
-pub proof fn grows_back(growth: Growth) {
-  claim Recipe.for_growth(growth).grow() is some(regrown)
+pub proof fn grows_back(growth: Growth, spelling: Spelling) {
+  claim Recipe.for_growth(growth, spelling).grow() is some(regrown)
     and regrown.tadpole == growth.tadpole
     and regrown.frog == growth.frog
     and regrown.changes == growth.changes
 
-  notation.reads_back(growth.tadpole)
-  notation.reads_back(growth.frog)
+  notation.reads_back(growth.tadpole, spelling)
+  notation.reads_back(growth.frog, spelling)
   order_reads_back(growth.changes, changes_between(growth.tadpole, growth.frog))
 }
 

@@ -6,16 +6,16 @@ test "a recipe gives back the same growth, in the same order" (seed: u32, other_
   var wish = copy matched.changes, dice = random.new(seed)
   dice.shuffle(edit wish)
   growth = matched.following(wish)
-  expect Recipe.for_growth(growth).grow() == growth
+  expect Spelling.all.all(spelling => Recipe.for_growth(growth, spelling).grow() == growth)
 }
 
 test "a link has no character that an address would change" (seed: u32, other_seed: u32) {
-  recipe = Recipe.for_growth(Growth(random_tune(seed), random_tune(other_seed)))
+  recipe = Recipe.for_growth(Growth(random_tune(seed), random_tune(other_seed)), each(Spelling.all))
   parts = recipe.query().split('&').list()
   expect parts.size == 3
   for part in parts {
     value = (part.cut('=').1 else "?").replace("%23", "")
-    expect value.bytes.all(byte => byte is 'A'..='G' | '0'..='9' | ':' | '-' | '+')
+    expect value.bytes.all(byte => byte is 'A'..='G' | 'b' | '0'..='9' | ':' | '-' | '+')
   }
 }
 

@@ -47,7 +47,7 @@ table arrow(key: Str) -> (Int, Int)? {
 
 // Of two that are equally near, it takes the lower.
 fn nearest_pitch(letter: Str, near: Pitch) -> Pitch? {
-  named = white_keys.filter(pitch => pitch_letter(pitch) == letter)
+  named = white_keys.filter(pitch => pitch_letter(pitch, :sharps) == letter)
   named.min_by(pitch => (height(pitch) - height(near)).abs())
 }
 

@@ -23,7 +23,8 @@ fn random_score(seed: u32) -> Text {
 
 fn account_of(tadpole: Str, frog: Str) -> Text {
   growth = Growth(tune_of(tadpole), tune_of(frog)).smoothed()
-  listed = growth.changes.map(change => "{words.describe(change)} {words.place_of(change)}")
+  listed =
+    growth.changes.map(change => "{words.describe(change, :sharps)} {words.place_of(change)}")
   roughness = words.roughness(growth.roughness_in_quarters())
   "{listed.join("; ")} {Recipe.for_growth(growth).query()} {roughness}\n"
 }

@@ -1,6 +1,6 @@
 // How the page speaks of notes, changes and stages.
 import ./change { Change }
-import ./notation { pitch_name }
+import ./notation { Spelling, pitch_name }
 import ./note { Note, steps_per_bar, steps_per_beat }
 import ./tune { Tune }
 
@@ -21,25 +21,26 @@ pub fn roughness(quarters: Int) -> Text {
   if quarters % 4 == 0 { whole } else if quarters < 4 { "½" } else { "{whole}½" }
 }
 
-pub fn pitches(tune: Tune) -> Text {
-  names = tune.notes().map(note => pitch_name(note.pitch))
+pub fn pitches(tune: Tune, spelling: Spelling) -> Text {
+  names = tune.notes().map(note => pitch_name(note.pitch, spelling))
   if names.is_empty() { "no notes" } else { names.join(" ") }
 }
 
-pub fn describe(change: Change) -> Text {
+pub fn describe(change: Change, spelling: Spelling) -> Text {
   match change {
-    :add(note) => "Add {pitch_name(note.pitch)} for {beats(note.length)}"
-    :remove(note) => "Remove {pitch_name(note.pitch)}"
-    :shift(from, to) => "Shift {pitch_name(from.pitch)} {differences(from, to).join(", ")}"
+    :add(note) => "Add {pitch_name(note.pitch, spelling)} for {beats(note.length)}"
+    :remove(note) => "Remove {pitch_name(note.pitch, spelling)}"
+    :shift(from, to) =>
+      "Shift {pitch_name(from.pitch, spelling)} {differences(from, to, spelling).join(", ")}"
   }
 }
 
 pub fn place_of(change: Change) -> Text { place(change.start()) }
 
-fn differences(from: Note, to: Note) -> List<Text> {
+fn differences(from: Note, to: Note, spelling: Spelling) -> List<Text> {
   var parts = List<Text>()
-  if to.pitch > from.pitch { parts.push("up to {pitch_name(to.pitch)}") }
-  if to.pitch < from.pitch { parts.push("down to {pitch_name(to.pitch)}") }
+  if to.pitch > from.pitch { parts.push("up to {pitch_name(to.pitch, spelling)}") }
+  if to.pitch < from.pitch { parts.push("down to {pitch_name(to.pitch, spelling)}") }
   if to.start > from.start { parts.push("{beats(to.start - from.start)} later") }
   if to.start < from.start { parts.push("{beats(from.start - to.start)} earlier") }
   if to.length > from.length { parts.push("{beats(to.length - from.length)} longer") }

@@ -8,7 +8,9 @@ import ../state/player
 import ../state/pond
 import ./thumbnail { Thumbnail }
 
-fn label(change: Change) -> Text { "{words.describe(change)}, {words.place_of(change)}" }
+fn label(change: Change) -> Text {
+  "{words.describe(change, :sharps)}, {words.place_of(change)}"
+}
 
 fn drop(move: sortable.Move<Change>) {
   if pond.move_change(move.from.index, move.to.index) { return }
@@ -90,7 +92,7 @@ view StageButton(stage: Int) {
     <span class="count">"{stage}"</span>
     <span class="what">
       if @change is some(change) {
-        <span>{words.describe(change)}</span>
+        <span>{words.describe(change, :sharps)}</span>
         <small>{words.place_of(change)}</small>
       } else {
         <span>"The tadpole tune"</span>

@@ -17,7 +17,7 @@ pub view Caption() {
 fn outlook() -> Text {
   if pond.next_change is some(change) {
     lead = if player.is_lingering { "Lingering before" } else { "Next" }
-    return "{lead}: {words.describe(change)} ({words.place_of(change)})"
+    return "{lead}: {words.describe(change, :sharps)} ({words.place_of(change)})"
   }
 
   if pond.stage > 0 { return "Fully grown. This is the frog tune." }

@@ -17,7 +17,7 @@ pub view Pool() {
     class.playing={player.is_playing}
     viewBox="-300 -300 600 600"
     role="img"
-    aria-label="The pool, with {words.pitches(pond.tune)}"
+    aria-label="The pool, with {words.pitches(pond.tune, :sharps)}"
   >
     <Water/>
     <BeatLines/>
@@ -66,7 +66,7 @@ view FloatingNote(note: Note) {
       <circle class="ripple" cx={@middle.x} cy={@middle.y} r="46"/>
     }
     <path d={@layout.outline(note)}/>
-    <text x={@middle.x} y={@middle.y}>{pitch_letter(note.pitch)}</text>
+    <text x={@middle.x} y={@middle.y}>{pitch_letter(note.pitch, :sharps)}</text>
   </g>
 }
 

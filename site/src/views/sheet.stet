@@ -38,9 +38,9 @@ pub fn Spot.is_at_end_of(self, note: Note) -> Bool { @x >= F64(left_of(note.end(
 // The bars that neither tune reaches aren't played, so they're shaded.
 pub view Paper(lap_steps: Int) {
   for pitch in white_keys {
-    <g class="pitch-row" class.tonic={pitch_letter(pitch) == "C"}>
+    <g class="pitch-row" class.tonic={pitch_letter(pitch, :sharps) == "C"}>
       <rect x={margin} y={top_of(pitch)} width={width - margin} height={row_height - 1}/>
-      <text x={margin - 5} y={top_of(pitch) + 13}>{pitch_name(pitch)}</text>
+      <text x={margin - 5} y={top_of(pitch) + 13}>{pitch_name(pitch, :sharps)}</text>
     </g>
   }
   for step in 1..step_count {
@@ -83,7 +83,7 @@ pub view WrittenNote(note: Note, ...g) {
   <g ...>
     <NoteBox class="body" note={note}/>
     <text class="letter" x={left_of(note.start) + 4} y={top_of(note.pitch) + 13}>
-      {pitch_letter(note.pitch)}
+      {pitch_letter(note.pitch, :sharps)}
     </text>
   </g>
 }

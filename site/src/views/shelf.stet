@@ -55,7 +55,7 @@ pub view Shelf() {
 
 view KeptCreature(creature: Kept) {
   tune = notation.parse(creature.score) else return
-  name = "{words.creature(creature.maturity)} that sings {words.pitches(tune)}"
+  name = "{words.creature(creature.maturity)} that sings {words.pitches(tune, :sharps)}"
 
   <menus.Menu class="kept" aria-label={name} data-tip={name}>
     view label() {
@@ -80,7 +80,7 @@ view EarlierTunes(recipe: Recipe, title: Str) {
 
   <menus.Menu
     class="earlier"
-    data-tip="From {words.pitches(growth.tadpole)} to {words.pitches(growth.frog)}"
+    data-tip="From {words.pitches(growth.tadpole, :sharps)} to {words.pitches(growth.frog, :sharps)}"
   >
     view label() {
       {title}

@@ -3,10 +3,11 @@ part of notation
 
 spec fn word_for(name: [u8], length: Int) -> [u8] { name + [':'] + signed_decimal(length) }
 
-// The words that `write` has yet to write, when it has reached this step.
-spec fn words_for(notes: [Note], step: Int) -> [[u8]] {
+// The words that `write_with` has yet to write, when it has reached this step.
+spec fn words_for(notes: [Note], step: Int, spelling: Spelling) -> [[u8]] {
   note = notes.first() else return []
-  from_note = [word_for(pitch_names[note.pitch], note.length)] + words_for(notes[1..], note.end())
+  from_note = [word_for(written_name(note.pitch, spelling), note.length)]
+    + words_for(notes[1..], note.end(), spelling)
   if note.start > step { [word_for("-", note.start - step)] + from_note } else { from_note }
 }
 
@@ -21,18 +22,18 @@ proof fn word_reads_back(name: [u8], length: Int) {
   claim is_one_word(word_for(name, length))
 }
 
-proof fn written_words_make_sense(notes: [Note], step: Int) {
+proof fn written_words_make_sense(notes: [Note], step: Int, spelling: Spelling) {
   require 0 <= step and are_in_sequence(notes) and every note in notes { step <= note.start }
-  claim is_score(words_for(notes, step), step)
+  claim is_score(words_for(notes, step, spelling), step)
   claim every note: Note {
-    names_note(words_for(notes, step), step, note) == notes.has(note)
+    names_note(words_for(notes, step, spelling), step, note) == notes.has(note)
   }
 
-  claim every word in words_for(notes, step) { is_one_word(word) }
+  claim every word in words_for(notes, step, spelling) { is_one_word(word) }
 
   if notes.first() is some(first) {
-    written_words_make_sense(notes[1..], first.end())
-    word_reads_back(pitch_names[first.pitch], first.length)
+    written_words_make_sense(notes[1..], first.end(), spelling)
+    word_reads_back(written_name(first.pitch, spelling), first.length)
     if first.start > step { word_reads_back("-", first.start - step) }
   }
 }
