@@ -4,7 +4,7 @@ import ./rules/notation { pitch_name }
 import ./sound/speaker { Speaker, Tone }
 
 pub fn open_pond(tadpole: Str, frog: Str, order: Str = "") -> BrowserTab {
-  open_tab("/?tadpole={tadpole}&frog={frog}&order={order}".replace(" ", "+"))
+  open_tab("/?tadpole={tadpole}&frog={frog}&order={order}".replace(" ", "+").replace("#", "%23"))
 }
 
 // One bar, with one change of each kind. Its stages are "C4 D4 E5", "C4 D4", "C4 E4" and "C4 E4
@@ -56,9 +56,21 @@ pub fn write_afresh(tab: BrowserTab, role: Str, letters: Str) {
   for letter in letters.chars { tab.press("{letter}") }
 }
 
+// Which of Off, Sharps and Flats is chosen.
+pub fn black_keys(tab: BrowserTab) -> Text {
+  tab.texts(css(".black-keys [aria-pressed=true]")).join(" ")
+}
+
+// The rows that a grid should have, from the top.
+pub table rows_for(choice: Str) -> Str {
+  "Sharps" => "E5 D♯5 D5 C♯5 C5 B4 A♯4 A4 G♯4 G4 F♯4 F4 E4 D♯4 D4 C♯4 C4 B3 A♯3 A3 G♯3 G3"
+  "Flats"  => "E5 E♭5 D5 D♭5 C5 B4 B♭4 A4 A♭4 G4 G♭4 F4 E4 E♭4 D4 D♭4 C4 B3 B♭3 A3 A♭3 G3"
+  else     => "E5 D5 C5 B4 A4 G4 F4 E4 D4 C4 B3 A3 G3"
+}
+
 // Points at the left part of a cell in the grid with this label. The step may have a fraction.
 pub fn point_at_cell(tab: BrowserTab, grid: Str, step: F64, pitch: Str) {
-  rows = "E5 D5 C5 B4 A4 G4 F4 E4 D4 C4 B3 A3 G3".words().list()
+  rows = rows_for(black_keys(tab)).words().list()
   row = rows.find(pitch) else panic("that isn't a pitch")
   tab.point_at(grid_named(grid), 27.0 + step * 15.0, 9.0 + F64(row) * 19.0)
 }
@@ -72,7 +84,7 @@ pub fn click_cell(tab: BrowserTab, grid: Str, step: F64, pitch: Str) {
 // Both tunes in full, as the page's link gives them, with an arrow between.
 pub fn tunes(tab: BrowserTab) -> Text {
   tab.click("Copy link")
-  parts = (tab.copied() else "").replace("+", " ").replace("&", "=")
+  parts = (tab.copied() else "").replace("+", " ").replace("%23", "#").replace("&", "=")
   values = parts.split('=').list()
   "{values[1]} > {values[3]}"
 }

@@ -22,9 +22,6 @@ pub fn is_black(pitch: Pitch) -> Bool { height(pitch) % 2 == 1 }
 pub const white_keys: List<Pitch> =
   List.filled_by(pitch_count, pitch => Pitch(pitch)).filter(pitch => not is_black(pitch))
 
-// The row of a grid that a pitch is in, counted from the bottom.
-pub fn row_of(pitch: Pitch) -> Int { height(pitch) / 2 }
-
 // A fifth was four white keys before there were black ones, and between white keys it still is.
 pub proof fn a_fifth_is_four_white_keys(low: Pitch, high: Pitch) {
   require not is_black(low) and not is_black(high)

@@ -1,7 +1,8 @@
 // What the keys do to a tune and to the cursor on its grid.
-import ./keyboard { height, middle_c, row_of, white_keys }
+import ./keyboard { height, middle_c, white_keys }
 import ./notation { pitch_letter }
 import ./note { Note, Pitch, Step, step_count, steps_per_beat }
+import ./rows { BlackKeys }
 import ./tune { Tune }
 import ./writing { Cell, replaced, written_over }
 
@@ -14,7 +15,12 @@ pub fn Cursor.on(note: Note) -> Cursor { Cursor { step: note.start, pitch: note.
 
 pub fn Cursor.cell(self) -> Cell? { Cell { step: try Step.of(@step), pitch: @pitch } }
 
-pub data Draft { tune: Tune, cursor: Cursor }
+// A cursor whose row has gone moves to the white key below.
+pub fn Cursor.settle(edit self, black_keys: BlackKeys) {
+  @pitch = black_keys.rows_above(@pitch, 0) else panic("every pitch is given a row")
+}
+
+pub data Draft { tune: Tune, cursor: Cursor, black_keys: BlackKeys }
 
 // Returns false if the key means nothing on a grid.
 pub fn Draft.press(edit self, key: Str, shift: Bool) -> Bool {
@@ -54,13 +60,13 @@ fn nearest_pitch(letter: Str, near: Pitch) -> Pitch? {
 // This never takes the cursor past the last step, though it may leave it there.
 fn Draft.move_cursor(edit self, across: Int, up: Int) {
   @cursor.step = (@cursor.step + across).clamp(0, max(@cursor.step, step_count - 1))
-  @cursor.pitch = white_keys.get(row_of(@cursor.pitch) + up) else @cursor.pitch
+  @cursor.pitch = @black_keys.rows_above(@cursor.pitch, up) else @cursor.pitch
 }
 
 // Stretches or raises the note in the cursor's column, and keeps the cursor on it.
 fn Draft.reshape(edit self, longer: Int, higher: Int) {
   note = @tune.note_at(@cursor.step) else return
-  pitch = white_keys.get(row_of(note.pitch) + higher) else return
+  pitch = @black_keys.rows_above(note.pitch, higher) else return
   reshaped = Note.on_grid(note.start, note.length + longer, pitch) else return
   @tune = replaced(@tune, note, reshaped)
   @cursor = Cursor.on(reshaped)

@@ -1,8 +1,8 @@
 import ./samples { tune_of }
 
 // Starts at middle C on the first step. A + before a key holds Shift.
-fn typed(tune: Str, keys: Str) -> Text {
-  var draft = Draft { tune: tune_of(tune), cursor: fresh_cursor }
+fn typed(tune: Str, keys: Str, black_keys: BlackKeys = :off) -> Text {
+  var draft = Draft { tune: tune_of(tune), cursor: fresh_cursor, black_keys }
   for key in keys.words() {
     _ = draft.press(key.strip_prefix("+") else key, key.starts_with("+"))
   }
@@ -54,4 +54,28 @@ test "past the last step there's nothing to edit, and only Left leads back" {
   key = each("Enter", "Delete", "+ArrowUp", "ArrowRight d", "ArrowUp d")
   expect typed("", full + key) == tune
   expect typed("", "{full}{key} ArrowLeft Delete") == "C4:2 ".repeat(15).trim()
+}
+
+test "the arrows and Enter go by the rows that are showing" {
+  (black_keys, expected) =
+    each((BlackKeys.off, "F4:1"), (BlackKeys.sharps, "D#4:1"), (BlackKeys.flats, "D#4:1"))
+  expect typed("", "ArrowUp ArrowUp ArrowUp Enter", black_keys) == expected
+  expect typed("C4:1", "+ArrowUp +ArrowUp +ArrowUp", black_keys) == expected
+  expect typed("", "ArrowUp ".repeat(30) + "Enter +ArrowUp", black_keys) == "E5:1"
+  expect typed("", "ArrowDown ".repeat(30) + "Enter +ArrowDown", black_keys) == "G3:1"
+}
+
+// Counted in semitones, F4 would be as far from B3 as from B4.
+test "a letter is the nearest white key in white keys, or the lower of two" {
+  (cursor, letter, expected) = each(
+    ("F#4", "c", "C4"),
+    ("G4", "c", "C5"),
+    ("D#4", "a", "A3"),
+    ("G#4", "d", "D4"),
+    ("F4", "b", "B4"),
+    ("C#4", "c", "C4"),
+    ("C#4", "g", "G3"),
+    ("A#4", "e", "E4"),
+  )
+  expect typed("{cursor}:1", "+ArrowRight {letter}", :sharps) == "{expected}:2"
 }

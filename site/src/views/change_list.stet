@@ -4,12 +4,13 @@ import extra/sortable { Sortable }
 import widgets/toasts
 import ../rules/change { Change }
 import ../rules/words
+import ../state/black_keys
 import ../state/player
 import ../state/pond
 import ./thumbnail { Thumbnail }
 
 fn label(change: Change) -> Text {
-  "{words.describe(change, :sharps)}, {words.place_of(change)}"
+  "{words.describe(change, black_keys.spelling)}, {words.place_of(change)}"
 }
 
 fn drop(move: sortable.Move<Change>) {
@@ -92,7 +93,7 @@ view StageButton(stage: Int) {
     <span class="count">"{stage}"</span>
     <span class="what">
       if @change is some(change) {
-        <span>{words.describe(change, :sharps)}</span>
+        <span>{words.describe(change, black_keys.spelling)}</span>
         <small>{words.place_of(change)}</small>
       } else {
         <span>"The tadpole tune"</span>

@@ -1,6 +1,7 @@
 // What's said and done under the pool.
 import icons { Icon }
 import ../rules/words
+import ../state/black_keys
 import ../state/player
 import ../state/pond
 
@@ -17,7 +18,7 @@ pub view Caption() {
 fn outlook() -> Text {
   if pond.next_change is some(change) {
     lead = if player.is_lingering { "Lingering before" } else { "Next" }
-    return "{lead}: {words.describe(change, :sharps)} ({words.place_of(change)})"
+    return "{lead}: {words.describe(change, black_keys.spelling)} ({words.place_of(change)})"
   }
 
   if pond.stage > 0 { return "Fully grown. This is the frog tune." }

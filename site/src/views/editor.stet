@@ -1,17 +1,21 @@
 // The cards in which the two tunes are written.
 import icons { Icon }
 import widgets/menus
+import ../rules/rows { BlackKeys }
 import ../rules/songbook { Song }
 import ../rules/tune { Tune }
 import ../rules/typing { fresh_cursor }
+import ../state/black_keys
 import ../state/player
 import ../state/pond { Role }
 import ./creature { Creature }
 import ./grid { Grid }
+import ./keys
 import ./thumbnail { Thumbnail }
 
 pub view Editors() {
   <div class="editors">
+    <BlackKeysChoice/>
     for role in Role.all { <Editor role={role}/> }
     <p class="hint">
       <span class="swipe">"Swipe a grid sideways for its other bars. "</span>
@@ -22,8 +26,39 @@ pub view Editors() {
   </div>
 }
 
+// Undo can disable Off while it has the focus, which then comes to the group.
+view BlackKeysChoice() {
+  <div class="black-keys">
+    <span aria-hidden="true">"Black keys"</span>
+    <div
+      class="segmented"
+      role="group"
+      aria-label="Black keys"
+      tabindex="-1"
+      on.keydown={keys.play_on_space(event)}
+    >
+      for choice in BlackKeys.all {
+        <button
+          class="small"
+          aria-pressed={choice == black_keys.choice}
+          disabled={not choice.can_show(pond.growth)}
+          on.click={black_keys.choose(choice)}
+        >
+          {choice.title}
+        </button>
+      }
+    </div>
+  </div>
+}
+
 view Editor(role: Role) {
   var cursor = fresh_cursor
+
+  task keep_cursor_on_a_row {
+    restart on black_keys.choice
+
+    @cursor.settle(black_keys.choice)
+  }
 
   fn clear() {
     pond.edit_tune(role, Tune())

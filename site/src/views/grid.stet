@@ -2,6 +2,7 @@
 import ../rules/note { Note }
 import ../rules/typing { Cursor, Draft }
 import ../rules/writing { Gesture, Grip, note_in }
+import ../state/black_keys
 import ../state/player
 import ../state/pond { Role }
 import ./sheet { CursorBox, Handle, NoteBox, Paper, Spot, WrittenNote }
@@ -49,7 +50,7 @@ pub view Grid(role: Role, edit cursor: Cursor) {
 
     // If Enter repeated, it would write and erase the same note by turns.
     if event.key == "Enter" and event.repeat { return }
-    var draft = Draft { tune: @tune, cursor: @cursor }
+    var draft = Draft { tune: @tune, cursor: @cursor, black_keys: black_keys.choice }
     if not draft.press(event.key, event.shift) { return }
     event.prevent_default()
     if draft.tune.notes().any(note => not @tune.has(note)) {

@@ -3,6 +3,7 @@ import ../rules/change { Change }
 import ../rules/notation { pitch_letter }
 import ../rules/note { Note, steps_per_bar, steps_per_beat }
 import ../rules/words
+import ../state/black_keys
 import ../state/player
 import ../state/pond
 import ./creature { Creature }
@@ -17,7 +18,7 @@ pub view Pool() {
     class.playing={player.is_playing}
     viewBox="-300 -300 600 600"
     role="img"
-    aria-label="The pool, with {words.pitches(pond.tune, :sharps)}"
+    aria-label="The pool, with {words.pitches(pond.tune, black_keys.spelling)}"
   >
     <Water/>
     <BeatLines/>
@@ -66,7 +67,7 @@ view FloatingNote(note: Note) {
       <circle class="ripple" cx={@middle.x} cy={@middle.y} r="46"/>
     }
     <path d={@layout.outline(note)}/>
-    <text x={@middle.x} y={@middle.y}>{pitch_letter(note.pitch, :sharps)}</text>
+    <text x={@middle.x} y={@middle.y}>{pitch_letter(note.pitch, black_keys.spelling)}</text>
   </g>
 }
 

@@ -1,5 +1,6 @@
 .pitch-row rect { fill: #163231 }
 .pitch-row text { fill: var(--muted-foreground); font-size: 11px; text-anchor: end }
+.black rect { fill: #0c1c1b }
 .tonic rect { fill: #1d403e }
 .tonic text { fill: var(--foreground); font-weight: 700 }
 

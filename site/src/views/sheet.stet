@@ -1,9 +1,10 @@
 // The paper that a tune is written on, and where things go on it.
-import ../rules/keyboard { row_of, white_keys }
+import ../rules/keyboard { is_black }
 import ../rules/notation { pitch_letter, pitch_name }
 import ../rules/note { Note, Pitch, step_count, steps_per_bar, steps_per_beat }
 import ../rules/typing { Cursor }
 import ../rules/writing { Cell }
+import ../state/black_keys
 
 const margin = 24
 const step_width = 15
@@ -13,10 +14,13 @@ const row_height = 19
 const grip_width = 6
 
 pub const width = margin + step_count * step_width
-pub const height = white_keys.size * row_height
+live row_count = black_keys.choice.row_count()
+pub live height = @row_count * row_height
 
 fn left_of(step: Int) -> Int { margin + step * step_width }
-fn top_of(pitch: Pitch) -> Int { (white_keys.size - 1 - row_of(pitch)) * row_height }
+fn top_of(pitch: Pitch) -> Int { (@row_count - 1 - black_keys.choice.row_of(pitch)) * row_height }
+
+fn pitch_in(row: Int) -> Pitch { black_keys.choice.pitch_in(row) else panic("there's no such row") }
 
 // A pointer's place on the sheet, at whatever size that's drawn.
 pub type Spot { x: F64, y: F64 }
@@ -28,8 +32,8 @@ pub fn Spot.new(event: PointerEvent) -> Spot {
 
 pub fn Spot.nearest_cell(self) -> Cell {
   step = ((@x - F64(margin)) / F64(step_width)).floor().to_int_clamped(0, step_count - 1)
-  row = (@y / F64(row_height)).floor().to_int_clamped(0, white_keys.size - 1)
-  Cell { step, pitch: white_keys[white_keys.size - 1 - row] }
+  row = (@y / F64(row_height)).floor().to_int_clamped(0, sheet.row_count - 1)
+  Cell { step, pitch: pitch_in(sheet.row_count - 1 - row) }
 }
 
 pub fn Spot.is_in_margin(self) -> Bool { @x < F64(margin) }
@@ -37,10 +41,11 @@ pub fn Spot.is_at_end_of(self, note: Note) -> Bool { @x >= F64(left_of(note.end(
 
 // The bars that neither tune reaches aren't played, so they're shaded.
 pub view Paper(lap_steps: Int) {
-  for pitch in white_keys {
-    <g class="pitch-row" class.tonic={pitch_letter(pitch, :sharps) == "C"}>
+  for row in 0..@row_count {
+    pitch = pitch_in(row)
+    <g class="pitch-row" class.black={is_black(pitch)} class.tonic={pitch_letter(pitch, black_keys.spelling) == "C"}>
       <rect x={margin} y={top_of(pitch)} width={width - margin} height={row_height - 1}/>
-      <text x={margin - 5} y={top_of(pitch) + 13}>{pitch_name(pitch, :sharps)}</text>
+      <text x={margin - 5} y={top_of(pitch) + 13}>{pitch_name(pitch, black_keys.spelling)}</text>
     </g>
   }
   for step in 1..step_count {
@@ -48,10 +53,10 @@ pub view Paper(lap_steps: Int) {
       class="rule"
       class.beat={step % steps_per_beat == 0}
       class.bar={step % steps_per_bar == 0}
-      d="M {left_of(step)} 0 v {height - 1}"
+      d="M {left_of(step)} 0 v {@height - 1}"
     />
   }
-  <rect class="unplayed" x={left_of(lap_steps)} width={width - left_of(lap_steps)} height={height}/>
+  <rect class="unplayed" x={left_of(lap_steps)} width={width - left_of(lap_steps)} height={@height}/>
 }
 
 pub view NoteBox(note: Note, ...rect) {
@@ -83,7 +88,7 @@ pub view WrittenNote(note: Note, ...g) {
   <g ...>
     <NoteBox class="body" note={note}/>
     <text class="letter" x={left_of(note.start) + 4} y={top_of(note.pitch) + 13}>
-      {pitch_letter(note.pitch, :sharps)}
+      {pitch_letter(note.pitch, black_keys.spelling)}
     </text>
   </g>
 }

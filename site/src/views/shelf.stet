@@ -5,6 +5,7 @@ import widgets/toasts
 import ../rules/notation
 import ../rules/recipe { Recipe }
 import ../rules/words
+import ../state/black_keys
 import ../state/earlier
 import ../state/jar { Kept }
 import ../state/pond { Role }
@@ -55,7 +56,7 @@ pub view Shelf() {
 
 view KeptCreature(creature: Kept) {
   tune = notation.parse(creature.score) else return
-  name = "{words.creature(creature.maturity)} that sings {words.pitches(tune, :sharps)}"
+  name = "{words.creature(creature.maturity)} that sings {words.pitches(tune, black_keys.spelling)}"
 
   <menus.Menu class="kept" aria-label={name} data-tip={name}>
     view label() {
@@ -80,7 +81,7 @@ view EarlierTunes(recipe: Recipe, title: Str) {
 
   <menus.Menu
     class="earlier"
-    data-tip="From {words.pitches(growth.tadpole, :sharps)} to {words.pitches(growth.frog, :sharps)}"
+    data-tip="From {words.pitches(growth.tadpole, black_keys.spelling)} to {words.pitches(growth.frog, black_keys.spelling)}"
   >
     view label() {
       {title}

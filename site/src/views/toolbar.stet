@@ -3,6 +3,7 @@ import browser
 import icons { Icon }
 import widgets/toasts
 import ../rules/recipe { Recipe }
+import ../state/black_keys
 import ../state/pond
 import ./keys
 
@@ -10,7 +11,8 @@ action copy_link() {
   skip if running
 
   here = window.location
-  if await Clipboard.write("{here.origin}{here.pathname}{Recipe.for_growth(pond.growth).query()}") {
+  query = Recipe.for_growth(pond.growth, black_keys.spelling).query()
+  if await Clipboard.write("{here.origin}{here.pathname}{query}") {
     toasts.show("Copied a link to these tunes, with the changes in this order.", kind: :success)
   } else {
     toasts.show("This browser wouldn't let the page copy the link.", kind: :error)
