@@ -2,8 +2,9 @@
 import test_tabs { BrowserTab, css, open_tab, wait }
 import ./sound/speaker { Speaker }
 import ./visits {
-  SilentSpeaker, black_keys, caption, click_cell, grid_named, heard, open_pond, open_small_pond,
-  outlook, play_slowly, point_at_cell, pool_notes, rows_for, tunes,
+  SilentSpeaker, black_keys, caption, choose_song, click_cell, grid_named, heard, keep_stage,
+  open_pond, open_small_pond, outlook, play_slowly, point_at_cell, pool_notes, rows_for, tunes,
+  write_afresh,
 }
 
 with test_tabs, Speaker = SilentSpeaker {}
@@ -108,4 +109,130 @@ test "an old link opens as it did, and choosing changes none of its list" {
   if each(false, true) { tab.click("Flats") }
   expect listed(tab) == ["Add F4 for 1 beat", "Shift E4 down to D4, 1 beat earlier"]
   expect tab.is_visible("Roughness 70")
+}
+
+test "a shift goes as far as seven semitones" {
+  expect listed(open_tab("/?tadpole=B3:8&frog=F%234:8")) == ["Shift B3 up to F♯4"]
+  expect listed(open_tab("/?tadpole=C4:8&frog=G%234:8")) == ["Remove C4", "Add G♯4 for 4 beats"]
+}
+
+test "a link with a key that doesn't exist, or is out of range, can't be read" {
+  tab = open_tab(
+    each("/?tadpole=E%234:8&frog=C4:8", "/?tadpole=Gb3:8&frog=C4:8", "/?tadpole=Db4:8&frog=Cb4:8")
+  )
+  expect tab.is_visible("The tunes in that link couldn't be read.")
+  expect caption(tab) == "Tadpole stage 0 of 12" and black_keys(tab) == "Off"
+}
+
+test "a link's first black key decides between Sharps and Flats, reading the tadpole first" {
+  (tadpole, frog, expected) = each(
+    ("B4:1 Db4:1 F#4:1", "F#4:1", "Flats"),
+    ("-:9 F#4:1 Db4:1", "Db4:1", "Sharps"),
+    ("B4:1", "Db4:1 F#4:1", "Flats"),
+    ("", "F#4:1", "Sharps"),
+  )
+  tab = open_pond(tadpole, frog)
+  expect black_keys(tab) == expected and tab.is_disabled("Off")
+}
+
+test "a song with black keys moves the choice only from Off, and nothing moves it back" {
+  (before, song, after) = each(
+    ("Off", "Twinkle in Minor", "Flats"),
+    ("Off", "Für Elise", "Sharps"),
+    ("Sharps", "Twinkle in Minor", "Sharps"),
+    ("Flats", "Für Elise", "Flats"),
+  )
+  tab = open_tab("/")
+  tab.click(before)
+  choose_song(tab, "tadpole", song)
+  expect black_keys(tab) == after and tab.is_visible(song) and tab.is_disabled("Off")
+  tab.click("Undo")
+  expect black_keys(tab) == after and tab.is_enabled("Off")
+}
+
+test "Für Elise is sung as it's written" {
+  tab = open_tab("/")
+  choose_song(tab, "frog", "Für Elise")
+  expect tunes(tab).ends_with(
+    "> E5:1 D#5:1 E5:1 D#5:1 E5:1 B4:1 D5:1 C5:1 A4:3 C4:1 E4:1 A4:1 B4:3 E4:1 G#4:1 B4:1 C5:4"
+  )
+  tab.set_frame_rate(1)
+  tab.click("Hear the frog tune")
+  wait(6s)
+  expect heard() == "E5 D♯5 E5 D♯5 E5 B4 D5 C5 A4 C4 E4 A4 B4 E4 G♯4 B4 C5"
+}
+
+type Route = undo | redo | creature | earlier_tunes | other_tab
+
+test "a black key that comes by any other route goes to Sharps, however it was spelled" {
+  route = each(Route.all)
+  flat_pair = `{"tadpole": "C4:1", "frog": "Eb4:1"}`
+  tab = open_tab("/")
+  tab.store(:local, "jar", `[{"score": "Eb4:1", "maturity": 1}]`)
+  tab.store(:local, "earlier", "[{flat_pair}]")
+  choose_song(tab, "frog", "Twinkle in Minor")
+  tab.click(if route == :undo { "Clear the frog tune" } else { "Undo" })
+  tab.click("Off")
+  expect black_keys(tab) == "Off"
+  match route {
+    :undo => tab.click("Undo")
+    :redo => tab.click("Redo")
+    :creature => for button in ["Frog that sings D♯4", "Use as the frog"] { tab.click(button) }
+    :earlier_tunes => for button in ["Earlier tunes 1", "Bring them back"] { tab.click(button) }
+    :other_tab => tab.store(:local, "pond", flat_pair)
+  }
+
+  expect black_keys(tab) == "Sharps" and tab.is_disabled("Off")
+  expect tab.texts(css(".from-frog .written")).has("D♯")
+}
+
+test "a song that can't replace a tune leaves the choice as it was" {
+  tab = open_tab("/")
+  write_afresh(tab, "frog", "dfd")
+  tab.set_storage_full(true)
+  choose_song(tab, "frog", "Twinkle in Minor")
+  expect tab.texts(css(".from-frog .written")) == ["D", "F", "D"] and black_keys(tab) == "Off"
+}
+
+test "Space plays after Undo has disabled Off under the focus" {
+  tab = open_pond("C#4:8", "C4:8")
+  tab.click("Clear the tadpole tune")
+  tab.click("Off")
+  tab.press("ctrl+z")
+  expect tab.is_disabled("Off")
+  tab.press("space")
+  expect tab.is_visible("Pause")
+}
+
+test "a tune that's kept under both spellings is one creature, and is somewhere else" {
+  tab = open_pond("C4:2 D4:2", "Db4:2 Eb4:2")
+  keep_stage(tab, 2)
+  tab.click("Undo")
+  tab.click("Sharps")
+  keep_stage(tab, 2)
+  tab.click("Earlier tunes 1")
+  tab.click("Let them go")
+  tab.click("Flats")
+  for role in ["tadpole", "frog"] { choose_song(tab, role, "Frogspawn") }
+
+  expect tab.count(css(".kept")) == 1 and tab.count(css(".earlier")) == 0
+}
+
+test "a song is in the songbook however a link spells it" {
+  tab = open_pond("C4:2 C4:2 G4:2 G4:2 G#4:2 Ab4:2 G4:4 F4:2 F4:2 D#4:2 D#4:2 D4:2 D4:2 C4:4", "")
+  expect tab.is_visible("Twinkle in Minor") and black_keys(tab) == "Sharps"
+  choose_song(tab, "tadpole", "Frogspawn")
+  expect tab.count(css(".earlier")) == 0
+}
+
+test "earlier tunes keep their black keys, and are the same under either spelling" {
+  tab = open_pond("Db4:2 D4:2", "Bb4:2")
+  choose_song(tab, "frog", "Frogspawn")
+  tab.click("Undo")
+  tab.click("Sharps")
+  choose_song(tab, "tadpole", "Frogspawn")
+  tab.reload()
+  tab.click("Earlier tunes 1")
+  tab.click("Bring them back")
+  expect tunes(tab) == "C#4:2 D4:2 > A#4:2" and tab.count(css(".earlier")) == 1
 }

@@ -5,22 +5,12 @@ import ./rules/recipe { Recipe }
 import ./rules/songbook { Song }
 import ./sound/speaker { Speaker }
 import ./state/jar { Kept }
-import ./visits { SilentSpeaker, open_pond, tunes, write_afresh }
+import ./visits { SilentSpeaker, choose_song, keep_stage, open_pond, tunes, write_afresh }
 
 with test_tabs, Speaker = SilentSpeaker {}
 
 const announcement = "The tunes that you had before are kept under the pool."
 const cegec = "C4:2 E4:2 G4:2 E4:2 C4:2"
-
-fn keep_stage(tab: BrowserTab, stage: Int) {
-  tab.type("Stage", "{stage}")
-  tab.click("Keep as the new tadpole")
-}
-
-fn choose_song(tab: BrowserTab, role: Str, title: Str) {
-  tab.click("Song for the {role}")
-  tab.click(test_tabs.role(:option, title))
-}
 
 fn bring_back(tab: BrowserTab, place: Int) {
   tab.click("Earlier tunes {place}")

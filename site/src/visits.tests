@@ -47,6 +47,16 @@ pub fn play_slowly(tab: BrowserTab) {
   tab.click("Play")
 }
 
+pub fn keep_stage(tab: BrowserTab, stage: Int) {
+  tab.type("Stage", "{stage}")
+  tab.click("Keep as the new tadpole")
+}
+
+pub fn choose_song(tab: BrowserTab, role: Str, title: Str) {
+  tab.click("Song for the {role}")
+  tab.click(test_tabs.role(:option, title))
+}
+
 pub fn grid_named(label: Str) -> Text { css(".grid[aria-label='{label}']") }
 
 // Clears the "tadpole" or the "frog", tabs to its grid, and types the letters.

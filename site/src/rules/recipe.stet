@@ -33,6 +33,8 @@ pub fn Recipe.grow(self) -> Growth? {
   if wish.is_empty() { growth.smoothed() } else { growth.following(wish) }
 }
 
+pub fn Recipe.spelling(self) -> Spelling { notation.first_spelling("{@tadpole} {@frog}") }
+
 // Whether it would give back this tune, without the cost of growing it.
 pub fn Recipe.has(self, tune: Tune) -> Bool {
   claim result == (@grow() is some(growth) and (growth.tadpole == tune or growth.frog == tune))

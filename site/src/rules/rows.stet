@@ -38,3 +38,11 @@ pub fn BlackKeys.can_show(self, growth: Growth) -> Bool {
   self != :off
     or not [growth.tadpole, growth.frog].any(tune => tune.notes().any(note => is_black(note.pitch)))
 }
+
+// What the choice becomes when these tunes reach the grids, spelled this way.
+pub fn BlackKeys.fitted_to(self, growth: Growth, spelling: Spelling) -> BlackKeys {
+  claim result.can_show(growth)
+  claim if self != :off or @can_show(growth) { result == self } else { result.spelling == spelling }
+
+  if @can_show(growth) { self } else if spelling == :flats { :flats } else { :sharps }
+}

@@ -5,10 +5,12 @@ import storage
 import extra/undo
 import widgets/toasts
 import ../rules/growth { Growth }
+import ../rules/notation { Spelling }
 import ../rules/recipe { Recipe }
 import ../rules/replacing { loses_a_tune }
 import ../rules/songbook { Song }
 import ../rules/tune { Tune }
+import ./black_keys
 import ./earlier
 import ./jar
 
@@ -50,7 +52,9 @@ pub fn tune_of(role: Role) -> Tune {
 // This is for writing on a grid, which sets nothing aside.
 pub fn edit_tune(role: Role, written: Tune) { commit(with_tune(role, written)) }
 
-pub fn replace_tune(role: Role, chosen: Tune) { replace_with(with_tune(role, chosen)) }
+pub fn replace_tune(role: Role, chosen: Tune, spelling: Spelling = :sharps) {
+  replace_with(with_tune(role, chosen), spelling)
+}
 
 pub fn swap_tunes() { commit(with_tunes(@growth.frog, @growth.tadpole)) }
 
@@ -75,7 +79,7 @@ pub fn start_from_here() { replace_with(Pond { growth: @growth.from_stage(@stage
 pub fn bring_back(regrown: Growth) { replace_with(Pond { growth: regrown }) }
 
 // A tune that's nowhere else is only replaced once its pair has been set aside.
-fn replace_with(next: Pond) {
+fn replace_with(next: Pond, spelling: Spelling = :sharps) {
   is_at_risk = loses_a_tune(@growth, next.growth, jar.stored_scores(), earlier.stored_recipes())
   if is_at_risk and not set_aside(Recipe.for_growth(@growth)) {
     toasts.show(
@@ -85,7 +89,7 @@ fn replace_with(next: Pond) {
     return
   }
 
-  commit(next)
+  commit(next, spelling)
 }
 
 // Returns false if the browser wouldn't store it.
@@ -124,17 +128,19 @@ pub fn move_change(from: Int, to: Int) -> Bool {
   @growth.changes[to] == change
 }
 
-fn commit(next: Pond) {
+fn commit(next: Pond, spelling: Spelling = :sharps) {
   if next.growth == @growth { return }
   changed = @growth
   @history.record(@pond)
-  show(next)
+  show(next, spelling)
   save(changed)
 }
 
-fn show(next: Pond) {
+// The spelling is for any black key that arrives while Black keys is Off.
+fn show(next: Pond, spelling: Spelling = :sharps) {
   if has_same_tunes(next) and next.growth.stages[next.stage] != @tune { @retunings += 1 }
   @pond = next
+  black_keys.fit_to(next.growth, spelling)
 }
 
 fn has_same_tunes(other: Pond) -> Bool {
@@ -194,13 +200,16 @@ fn is_from_link() -> Bool { router.query("tadpole") is not none }
 
 // Opening a link saves nothing, and Undo leads from it back to one's own tunes.
 task open_link {
-  if not is_from_link() { return }
-  if linked_recipe()?.grow() is some(linked) {
+  if linked_recipe() is some(recipe) and recipe.grow() is some(linked) {
     @history.record(@pond)
-    show(Pond { growth: linked, is_linked: true })
-  } else {
-    toasts.show("The tunes in that link couldn't be read.", kind: :error)
+    show(Pond { growth: linked, is_linked: true }, recipe.spelling())
+    return
   }
+
+  if is_from_link() { toasts.show("The tunes in that link couldn't be read.", kind: :error) }
+
+  // One's own tunes only move Black keys once it's clear that no link takes their place.
+  black_keys.fit_to(@growth, :sharps)
 }
 
 fn linked_recipe() -> Recipe? {
