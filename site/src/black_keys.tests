@@ -2,14 +2,12 @@
 import test_tabs { BrowserTab, css, open_tab, wait }
 import ./sound/speaker { Speaker }
 import ./visits {
-  SilentSpeaker, black_keys, caption, choose_song, click_cell, grid_named, heard, keep_stage,
+  SilentSpeaker, black_keys, caption, choose_song, click_cell, grid_named, heard, keep_stage, listed,
   open_pond, open_small_pond, outlook, play_slowly, point_at_cell, pool_notes, rows_for, tunes,
   write_afresh,
 }
 
 with test_tabs, Speaker = SilentSpeaker {}
-
-fn listed(tab: BrowserTab) -> List<Text> { tab.texts(css("li .what span")) }
 
 test "a fresh page is Off, and each choice gives both grids its rows" {
   tab = open_tab("/")

@@ -3,12 +3,10 @@ import test_tabs { BrowserTab, css, open_tab, wait }
 import ./rules/notation { pitch_name }
 import ./sound/speaker { Speaker }
 import ./visits {
-  SilentSpeaker, caption, heard, open_pond, open_small_pond, play_slowly, pool_notes, tones,
+  SilentSpeaker, caption, heard, listed, open_pond, open_small_pond, play_slowly, pool_notes, tones,
 }
 
 with test_tabs, Speaker = SilentSpeaker {}
-
-fn listed(tab: BrowserTab) -> List<Text> { tab.texts(css("li .what span")) }
 
 fn verbs(tab: BrowserTab) -> Text { listed(tab).map(text => "{text.cut(' ').0}").join(" ") }
 

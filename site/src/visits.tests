@@ -21,6 +21,8 @@ pub fn caption(tab: BrowserTab) -> Text { tab.texts(css(".caption h2")).join("")
 
 pub fn outlook(tab: BrowserTab) -> Text { tab.texts(css(".outlook")).join("") }
 
+pub fn listed(tab: BrowserTab) -> List<Text> { tab.texts(css("li .what span")) }
+
 // It makes no sound, but the test's record of its calls shows what would have been heard.
 pub data SilentSpeaker {}
 

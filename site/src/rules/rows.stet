@@ -1,4 +1,5 @@
 // The choice of Black keys, and the rows that it gives the grids.
+import json { Json }
 import ./growth { Growth }
 import ./keyboard { height, is_black, white_keys }
 import ./notation { Spelling }
@@ -10,6 +11,8 @@ pub table BlackKeys | title: Str | spelling: Spelling {
   sharps            | "Sharps"   | :sharps
   flats             | "Flats"    | :flats
 }
+
+pub BlackKeys is Json
 
 pub fn BlackKeys.row_count(self) -> Int { if self == :off { white_keys.size } else { pitch_count } }
 

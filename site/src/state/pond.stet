@@ -180,6 +180,7 @@ fn save(changed: Growth?) {
     }
   }
 
+  black_keys.save()
   @saved.set(Recipe.for_growth(@growth))
 
   // A link's tunes come out of the address, or a reload would bring them back.
