@@ -2,8 +2,8 @@
 import test_tabs { BrowserTab, css, open_tab }
 import ./sound/speaker { Speaker }
 import ./visits {
-  SilentSpeaker, caption, click_cell, grid_named, heard, open_pond, open_small_pond, point_at_cell,
-  pool_notes, tunes, write_afresh,
+  SilentSpeaker, black_keys, caption, click_cell, grid_named, heard, open_pond, open_small_pond,
+  point_at_cell, pool_notes, tunes, write_afresh,
 }
 
 with test_tabs, Speaker = SilentSpeaker {}
@@ -194,4 +194,71 @@ test "a finger that scrolls a grid writes nothing" {
   tab.finger_move(grid, 100.0, 50.0)
   tab.finger_up()
   expect tab.count(css(".written")) == 0 and pool_notes(tab) == "no notes"
+}
+
+test "a typed - brings in the flats, and each sign is heard and is one step for Undo" {
+  tab = open_tab("/")
+  write_afresh(tab, "tadpole", "e-f#c")
+  expect pool_notes(tab) == "E♭4 G♭4 C4" and black_keys(tab) == "Flats"
+  expect heard() == "E4 D♯4 F4 F♯4 C4"
+  for _ in 0..2 { tab.click("Undo") }
+
+  expect pool_notes(tab) == "E♭4 F4"
+}
+
+test "signs that reach no black key leave Black keys Off, and idle ones are no step for Undo" {
+  tab = open_tab("/")
+  write_afresh(tab, "tadpole", "-g-e+")
+  expect pool_notes(tab) == "G3 F4" and black_keys(tab) == "Off"
+  for _ in 0..3 { tab.click("Undo") }
+
+  expect pool_notes(tab) == "no notes"
+}
+
+test "a typed # or + brings in the sharps, which a later - keeps" {
+  tab = open_tab("/")
+  write_afresh(tab, "tadpole", "f-c{each("#", "+")}e-")
+  expect pool_notes(tab) == "E4 C♯4 D♯4" and black_keys(tab) == "Sharps"
+}
+
+test "a # that needs Alt is typed, but the browser keeps its keys for zooming" {
+  tab = open_tab("/")
+  write_afresh(tab, "tadpole", "c")
+  for key in ["alt+#", "ctrl+alt+#", "ctrl+-", "meta+-", "alt+e"] { tab.press(key) }
+
+  expect pool_notes(tab) == "D4"
+}
+
+test "Shift and Up go by a semitone or by a white key, as Black keys has it" {
+  tab = open_tab("/")
+  tab.click("Sharps")
+  write_afresh(tab, "tadpole", "c")
+  for key in ["left", "shift+up"] { tab.press(key) }
+
+  expect pool_notes(tab) == "C♯4" and tab.is_disabled("Off")
+  tab.press("shift+up")
+  expect pool_notes(tab) == "D4" and black_keys(tab) == "Sharps"
+  tab.click("Off")
+  for _ in 0..6 { tab.press("tab") }
+
+  tab.press("shift+up")
+  expect pool_notes(tab) == "E4"
+  for _ in 0..2 { tab.click("Undo") }
+
+  expect pool_notes(tab) == "C♯4" and black_keys(tab) == "Sharps"
+}
+
+test "the cursor can still be seen when a typed sign makes the grids taller" {
+  tab = open_tab("/")
+  tab.resize(390, 600)
+  write_afresh(tab, "frog", "g#")
+  cursor = tab.bounding_box(css(".from-frog .cursor"))
+  expect black_keys(tab) == "Sharps" and 0.0 <= cursor.y <= 600.0 - cursor.height
+}
+
+test "the Keys dialog explains the signs" {
+  tab = open_tab("/")
+  tab.click("Keys")
+  expect tab.has_text(css("dialog"), "# or + raises the note that Backspace would take back")
+  expect tab.has_text(css("dialog"), "- lowers it")
 }

@@ -1,6 +1,6 @@
 // What the keys do to a tune and to the cursor on its grid.
 import ./keyboard { height, middle_c, white_keys }
-import ./notation { pitch_letter }
+import ./notation { Spelling, pitch_letter }
 import ./note { Note, Pitch, Step, step_count, steps_per_beat }
 import ./rows { BlackKeys }
 import ./tune { Tune }
@@ -34,6 +34,8 @@ pub fn Draft.press(edit self, key: Str, shift: Bool) -> Bool {
     @toggle()
   } else if key == "Backspace" or key == "Delete" {
     @erase(if key == "Backspace" { 1 } else { 0 })
+  } else if key is "#" | "+" | "-" {
+    @alter(if key == "-" { -1 } else { 1 })
   } else if nearest_pitch(key.upper_ascii(), @cursor.pitch) is some(pitch) {
     @write_beat(pitch)
   } else {
@@ -41,6 +43,11 @@ pub fn Draft.press(edit self, key: Str, shift: Bool) -> Bool {
   }
 
   true
+}
+
+// How a black key that this key writes is named, if Black keys was Off.
+pub fn spelling_of(key: Str) -> Spelling {
+  if key == "-" { :flats } else { :sharps }
 }
 
 table arrow(key: Str) -> (Int, Int)? {
@@ -92,6 +99,29 @@ fn Draft.erase(edit self, steps_back: Int) {
   note = @tune.note_at(@cursor.step) else return
   @tune.remove(note)
   @cursor.step = note.start
+}
+
+// Raises or lowers the note that Backspace would take back.
+fn Draft.alter(edit self, semitones: Int) {
+  proved require semitones is -1 | 1
+  spec step = max(0, old @cursor.step - 1)
+  claim @cursor.step == old @cursor.step
+
+  // That note moves by a semitone, and no other is touched. If it can't, nothing happens.
+  claim if (old @tune).note_at(step) is some(was) and 0 <= was.pitch + semitones <= 21 {
+    @cursor.pitch == was.pitch + semitones and every note: Note {
+      @tune.has(note)
+        == (note == Note { ..was, pitch: @cursor.pitch } or (note != was and (old @tune).has(note)))
+    }
+  } else {
+    self == old self
+  }
+
+  note = @tune.note_at(max(0, @cursor.step - 1)) else return
+  pitch = Pitch.of(note.pitch + semitones) else return
+  @tune.remove(note)
+  @tune.add(Note { ..note, pitch })
+  @cursor.pitch = pitch
 }
 
 fn Draft.write_beat(edit self, pitch: Pitch) {

@@ -4,7 +4,10 @@ import ./samples { tune_of }
 fn typed(tune: Str, keys: Str, black_keys: BlackKeys = :off) -> Text {
   var draft = Draft { tune: tune_of(tune), cursor: fresh_cursor, black_keys }
   for key in keys.words() {
-    _ = draft.press(key.strip_prefix("+") else key, key.starts_with("+"))
+    _ = draft.press(
+      if key == "+" { key } else { key.strip_prefix("+") else key },
+      key.starts_with("+"),
+    )
   }
 
   notation.write(draft.tune)
@@ -78,4 +81,30 @@ test "a letter is the nearest white key in white keys, or the lower of two" {
     ("A#4", "e", "E4"),
   )
   expect typed("{cursor}:1", "+ArrowRight {letter}", :sharps) == "{expected}:2"
+}
+
+test "# and + raise the last note by a semitone, and - lowers it, whichever rows are showing" {
+  black_keys = each(BlackKeys.all)
+  expect typed("", "c {each("#", "+#", "+")} e # g - -", black_keys) == "C#4:2 F4:2 F4:2"
+}
+
+test "from any step, they change just the note that Backspace would take back" {
+  (tune, keys) = ("C4:1 D4:3 -:2 G4:25 A4:1", "ArrowRight ".repeat(each(0..31)) + each("", "a "))
+  (before, left) = (tune_of(typed(tune, keys)).notes(), tune_of(typed(tune, keys + "Backspace")))
+  (key, semitones) = each(("#", 1), ("-", -1))
+  expect tune_of(typed(tune, keys + key)).notes() == before.map(note => if left.has(note) {
+    note
+  } else {
+    Note { ..note, pitch: note.pitch + semitones }
+  })
+}
+
+test "the cursor keeps its column and takes the new pitch" {
+  expect typed("G4:2", "ArrowRight ArrowRight # Enter", :sharps) == "G#4:2 G#4:1"
+}
+
+test "with no note, or beyond G3 or E5, not even the cursor moves" {
+  (tune, key) = each(("", "#"), ("-:2 D4:2", "-"), ("G3:2", "-"), ("E5:2", "+"))
+  keys = "ArrowRight ArrowRight {key} Enter"
+  expect typed(tune, keys) == typed(tune, keys.replace(key, ""))
 }

@@ -50,7 +50,9 @@ pub fn tune_of(role: Role) -> Tune {
 }
 
 // This is for writing on a grid, which sets nothing aside.
-pub fn edit_tune(role: Role, written: Tune) { commit(with_tune(role, written)) }
+pub fn edit_tune(role: Role, written: Tune, spelling: Spelling = :sharps) {
+  commit(with_tune(role, written), spelling)
+}
 
 pub fn replace_tune(role: Role, chosen: Tune, spelling: Spelling = :sharps) {
   replace_with(with_tune(role, chosen), spelling)

@@ -1,6 +1,6 @@
 // The grid on which a tune is written with the pointer or the keys.
 import ../rules/note { Note }
-import ../rules/typing { Cursor, Draft }
+import ../rules/typing { Cursor, Draft, spelling_of }
 import ../rules/writing { Gesture, Grip, note_in }
 import ../state/black_keys
 import ../state/player
@@ -46,7 +46,9 @@ pub view Grid(role: Role, edit cursor: Cursor) {
   }
 
   fn type_key(event: KeyEvent) {
-    if event.ctrl or event.meta or event.alt or @press is not none { return }
+    // Some keyboards type # with Option, or with AltGr, which may come as Ctrl and Alt.
+    is_shortcut = event.meta or (if event.alt { event.key != "#" } else { event.ctrl })
+    if is_shortcut or @press is not none { return }
 
     // If Enter repeated, it would write and erase the same note by turns.
     if event.key == "Enter" and event.repeat { return }
@@ -58,7 +60,7 @@ pub view Grid(role: Role, edit cursor: Cursor) {
     }
 
     @cursor = draft.cursor
-    pond.edit_tune(role, draft.tune)
+    pond.edit_tune(role, draft.tune, spelling_of(event.key))
 
     // The grid has taken the keys that would scroll it, so it follows the cursor.
     Window.scroll_into_view("cursor-{role.name}")

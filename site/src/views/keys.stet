@@ -57,6 +57,11 @@ pub view Help() {
         <kbd>"Enter"</kbd> " writes or erases there. With " <kbd>"Shift"</kbd>
         ", the arrows raise, lower, stretch or shorten a note."
       </p>
+      <p>
+        "Letters write white keys. " <kbd>"#"</kbd> " or " <kbd>"+"</kbd>
+        " raises the note that Backspace would take back by a semitone, and " <kbd>"-"</kbd>
+        " lowers it."
+      </p>
       <button class="primary" on.click={@shows_help = false}>"Close"</button>
     </div>
   </dialog.Dialog>
