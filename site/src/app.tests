@@ -1,4 +1,4 @@
-import test_tabs { css, open_tab, wait }
+import test_tabs { BrowserTab, css, open_tab, wait }
 import ./visits { caption, open_pond, open_small_pond, outlook, play_slowly, pool_notes }
 
 with test_tabs
@@ -229,4 +229,24 @@ test "the pool marks the note that's about to move, and where it will land" {
   landing = tab.attribute(css(".arriving"), "d")
   tab.click("Next stage")
   expect tab.attribute(css(".pool .newest path"), "d") == landing
+}
+
+// The note is at the right of the pool, so its x is its distance from the middle. A note is 19
+// thick.
+test "a semitone's shift moves a note in the pool, even in the widest tunes" {
+  every_key = "G3 G#3 A3 A#3 B3 C4 C#4 D4 D#4 E4 F4 F#4 G4 G#4 A4 A#4 B4 C5 C#5 D5 D#5 E5"
+  (rest, least) = each<(Text, F64)>(
+    ("G4:23", 19.9),
+    ("G3:1 E5:22", 8.9),
+    ("{every_key.replace(" ", ":1 ")}:1", 5.3),
+  )
+  (from, to) = each(("E4", "F4"), ("F4", "F#4"), ("D#4", "E4"))
+  tab = open_pond("-:7 {from}:2 {rest}", "-:7 {to}:2 {rest}")
+  before = note_x(tab, "tadpole")
+  tab.click("Next stage")
+  expect note_x(tab, "frog") - before >= least
+}
+
+fn note_x(tab: BrowserTab, origin: Str) -> F64 {
+  tab.attribute(css(".pool .from-{origin} text"), "x")?.to_float() else panic("there's no note")
 }

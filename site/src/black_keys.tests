@@ -2,9 +2,9 @@
 import test_tabs { BrowserTab, css, open_tab, wait }
 import ./sound/speaker { Speaker }
 import ./visits {
-  SilentSpeaker, black_keys, caption, choose_song, click_cell, grid_named, heard, keep_stage, listed,
-  open_pond, open_small_pond, outlook, play_slowly, point_at_cell, pool_notes, rows_for, tunes,
-  write_afresh,
+  SilentSpeaker, black_keys, caption, choose_song, click_cell, grid_named, heard, keep_stage,
+  listed, open_pond, open_small_pond, outlook, play_slowly, point_at_cell, pool_notes, rows_for,
+  tunes, write_afresh,
 }
 
 with test_tabs, Speaker = SilentSpeaker {}
@@ -29,7 +29,8 @@ test "a click in each of the 22 rows writes its key there, and sounds it" {
   tab.click("Flats")
   for step, name in rows_for("Flats").words().list() {
     click_cell(tab, "Frog tune", F64(step), name)
-    expect tab.attribute(css(".from-frog .body[x='{25 + 15 * step}']"), "y") == "{1 + 19 * step}"
+    expect tab.texts(css(".from-frog .written:has(.body[y='{1 + 19 * step}'])"))
+      == [name.first_bytes(name.size - 1)]
   }
 
   expect heard() == rows_for("Sharps")
@@ -233,4 +234,33 @@ test "earlier tunes keep their black keys, and are the same under either spellin
   tab.click("Earlier tunes 1")
   tab.click("Bring them back")
   expect tunes(tab) == "C#4:2 D4:2 > A#4:2" and tab.count(css(".earlier")) == 1
+}
+
+test "on a phone and a laptop, the rows keep their height, and every name fits its place" {
+  set_time_limit(120s)
+  tab = open_pond("", "")
+  tab.resize(each(390, 1280), 800)
+  row_height = tab.bounding_boxes(css(".pitch-row rect"))[0].height
+  tab.visit("/?tadpole=G%233:1+A%233:1+C%234:1+D%234:1+F%234:1+G%234:2&frog=")
+  for choice in ["Sharps", "Flats"] {
+    tab.click(choice)
+    expect not tab.overflows_horizontally(css("html"))
+    expect tab.bounding_boxes(css(".pitch-row rect"))
+      .all(row => (row.height - row_height).abs() < 0.1)
+    frame = tab.bounding_box(css(".from-tadpole .scroller"))
+    expect tab.bounding_boxes(css(".from-tadpole .pitch-row text")).all(name => name.x >= frame.x)
+    names = tab.bounding_boxes(css(".written .letter"))
+    expect names.size == 6
+    for at, note in tab.bounding_boxes(css(".written .body")) {
+      expect note.x <= names[at].x and names[at].x + names[at].width <= note.x + note.width
+    }
+  }
+}
+
+test "beside the taller grids, the list still keeps the current stage in the window" {
+  tab = open_pond("G#3:1 ".repeat(12), "D#5:1 ".repeat(12))
+  tab.resize(1280, 720)
+  tab.type("Stage", "24")
+  row = tab.bounding_box(css("[aria-current=step]"))
+  expect 0.0 <= row.y and row.y + row.height <= 720.0
 }

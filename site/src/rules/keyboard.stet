@@ -19,8 +19,8 @@ pub fn height(pitch: Pitch) -> Int {
 
 pub fn is_black(pitch: Pitch) -> Bool { height(pitch) % 2 == 1 }
 
-pub const white_keys: List<Pitch> =
-  List.filled_by(pitch_count, pitch => Pitch(pitch)).filter(pitch => not is_black(pitch))
+pub const all_keys: List<Pitch> = List.filled_by(pitch_count, pitch => Pitch(pitch))
+pub const white_keys: List<Pitch> = all_keys.filter(pitch => not is_black(pitch))
 
 // A fifth was four white keys before there were black ones, and between white keys it still is.
 pub proof fn a_fifth_is_four_white_keys(low: Pitch, high: Pitch) {

@@ -14,7 +14,9 @@ pub table BlackKeys | title: Str | spelling: Spelling {
 
 pub BlackKeys is Json
 
-pub fn BlackKeys.row_count(self) -> Int { if self == :off { white_keys.size } else { pitch_count } }
+pub fn BlackKeys.row_count(self) -> Int {
+  if self == :off { white_keys.size } else { pitch_count }
+}
 
 // Rows are counted from the bottom. A black key that has no row gets that of the white key below.
 pub fn BlackKeys.row_of(self, pitch: Pitch) -> Int {

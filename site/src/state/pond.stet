@@ -209,7 +209,9 @@ task open_link {
     return
   }
 
-  if is_from_link() { toasts.show("The tunes in that link couldn't be read.", kind: :error) }
+  if is_from_link() {
+    toasts.show("The tunes in that link couldn't be read.", kind: :error)
+  }
 
   // One's own tunes only move Black keys once it's clear that no link takes their place.
   black_keys.fit_to(@growth, :sharps)

@@ -5,6 +5,11 @@
   .changes { contain: size }
 }
 
+/* The grids can be taller than the window, but the current stage has to stay in sight. */
+@media (min-width: 76rem) {
+  .changes { max-height: max(30rem, 100dvh - 6.4rem) }
+}
+
 header { display: flex; align-items: baseline; justify-content: space-between; padding: 0.3rem 0.3rem 0 }
 .roughness, .hint { color: var(--muted-foreground); font-size: 0.8rem }
 .roughness { text-decoration: underline dotted; text-underline-offset: 3px; cursor: help }

@@ -1,5 +1,5 @@
 .editors { grid-area: editors; display: grid; grid-template-columns: repeat(auto-fit, minmax(min(100%, 26rem), 1fr)); gap: 0.8rem; align-content: start }
-.black-keys { grid-column: 1 / -1; display: flex; align-items: center; justify-content: space-between; padding-inline-start: 0.4rem }
+.black-keys { grid-column: 1 / -1; display: flex; align-items: center; gap: 0.8rem; padding-inline-start: 0.4rem }
 .black-keys [role="group"] { outline: none }
 .hint { grid-column: 1 / -1; padding-inline: 0.4rem; color: var(--muted-foreground); font-size: 0.85rem }
 .hint b { color: var(--both) }

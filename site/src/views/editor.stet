@@ -101,7 +101,10 @@ view SongMenu(role: Role) {
   <menus.Select class="small" aria-label="Song for the {role.name}">
     view label() { {@current?.title else "Your own tune"} }
     for song in Song.all {
-      <menus.Option selected={@current == song} on.click={pond.replace_tune(role, song.tune(), song.spelling())}>
+      <menus.Option
+        selected={@current == song}
+        on.click={pond.replace_tune(role, song.tune(), song.spelling())}
+      >
         <Thumbnail tune={song.tune()}/>
         {song.title}
       </menus.Option>

@@ -1,4 +1,4 @@
-.grid { display: block; width: 100%; cursor: crosshair; user-select: none; border-radius: 4px; outline-offset: 1px }
+.grid { display: block; width: 100%; overflow: visible; cursor: crosshair; user-select: none; border-radius: 4px; outline-offset: 1px }
 .other { fill: none; stroke: #ffffff38; stroke-dasharray: 2 2 }
 .cursor { fill: none; stroke-width: 2; scroll-margin: 1rem 3rem }
 .grid:focus .cursor { stroke: #fff }

@@ -14,6 +14,10 @@
   dominant-baseline: central;
 }
 
+/* A black key's name is wider than the shortest notes, so it brings its own background. */
+.note text.black { font-size: 14px; stroke: var(--tint); stroke-width: 3; stroke-linejoin: round; paint-order: stroke; transition: stroke 0.4s }
+.note.sounding text.black { stroke: #fff; transition-duration: 0.08s }
+
 .coming { fill: none; stroke: var(--lotus); stroke-width: 2; stroke-linecap: round; animation: surface 1.2s }
 .trail { stroke-dasharray: 0.1 5; stroke-width: 2.5 }
 .leaving { stroke-width: 7 }

@@ -1,5 +1,6 @@
 // The pool, with the current stage's notes laid around it.
 import ../rules/change { Change }
+import ../rules/keyboard { is_black }
 import ../rules/notation { pitch_letter }
 import ../rules/note { Note, steps_per_bar, steps_per_beat }
 import ../rules/words
@@ -67,7 +68,9 @@ view FloatingNote(note: Note) {
       <circle class="ripple" cx={@middle.x} cy={@middle.y} r="46"/>
     }
     <path d={@layout.outline(note)}/>
-    <text x={@middle.x} y={@middle.y}>{pitch_letter(note.pitch, black_keys.spelling)}</text>
+    <text class.black={is_black(note.pitch)} x={@middle.x} y={@middle.y}>
+      {pitch_letter(note.pitch, black_keys.spelling)}
+    </text>
   </g>
 }
 

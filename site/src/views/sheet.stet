@@ -18,9 +18,14 @@ live row_count = black_keys.choice.row_count()
 pub live height = @row_count * row_height
 
 fn left_of(step: Int) -> Int { margin + step * step_width }
-fn top_of(pitch: Pitch) -> Int { (@row_count - 1 - black_keys.choice.row_of(pitch)) * row_height }
 
-fn pitch_in(row: Int) -> Pitch { black_keys.choice.pitch_in(row) else panic("there's no such row") }
+fn top_of(pitch: Pitch) -> Int {
+  (@row_count - 1 - black_keys.choice.row_of(pitch)) * row_height
+}
+
+fn pitch_in(row: Int) -> Pitch {
+  black_keys.choice.pitch_in(row) else panic("there's no such row")
+}
 
 // A pointer's place on the sheet, at whatever size that's drawn.
 pub type Spot { x: F64, y: F64 }
@@ -43,7 +48,11 @@ pub fn Spot.is_at_end_of(self, note: Note) -> Bool { @x >= F64(left_of(note.end(
 pub view Paper(lap_steps: Int) {
   for row in 0..@row_count {
     pitch = pitch_in(row)
-    <g class="pitch-row" class.black={is_black(pitch)} class.tonic={pitch_letter(pitch, black_keys.spelling) == "C"}>
+    <g
+      class="pitch-row"
+      class.black={is_black(pitch)}
+      class.tonic={pitch_letter(pitch, black_keys.spelling) == "C"}
+    >
       <rect x={margin} y={top_of(pitch)} width={width - margin} height={row_height - 1}/>
       <text x={margin - 5} y={top_of(pitch) + 13}>{pitch_name(pitch, black_keys.spelling)}</text>
     </g>
@@ -51,21 +60,32 @@ pub view Paper(lap_steps: Int) {
   for step in 1..step_count {
     <path
       class="rule"
+      class.with-black-keys={black_keys.choice != :off}
       class.beat={step % steps_per_beat == 0}
       class.bar={step % steps_per_bar == 0}
       d="M {left_of(step)} 0 v {@height - 1}"
     />
   }
-  <rect class="unplayed" x={left_of(lap_steps)} width={width - left_of(lap_steps)} height={@height}/>
+  <rect
+    class="unplayed"
+    x={left_of(lap_steps)}
+    width={width - left_of(lap_steps)}
+    height={@height}
+  />
 }
 
+// A black key's name needs the whole of a single cell, and its corners.
+fn is_snug(note: Note) -> Bool { note.length == 1 and is_black(note.pitch) }
+
 pub view NoteBox(note: Note, ...rect) {
+  gap = if is_snug(note) { 0.25 } else { 1.0 }
+
   <rect
-    x={left_of(note.start) + 1}
+    x={F64(left_of(note.start)) + gap}
     y={top_of(note.pitch) + 1}
-    width={note.length * step_width - 2}
+    width={F64(note.length * step_width) - 2.0 * gap}
     height={row_height - 3}
-    rx="5"
+    rx={if is_snug(note) { 3 } else { 5 }}
     ...
   />
 }
@@ -85,10 +105,18 @@ pub view CursorBox(cursor: Cursor, ...rect) {
 }
 
 pub view WrittenNote(note: Note, ...g) {
+  name = pitch_letter(note.pitch, black_keys.spelling)
+  (left, letter) = (F64(left_of(note.start)), name.first_bytes(1))
+  (letter_at, sign_at) = if is_snug(note) { (0.6, 11.2) } else { (4.0, 15.5) }
+
   <g ...>
     <NoteBox class="body" note={note}/>
-    <text class="letter" x={left_of(note.start) + 4} y={top_of(note.pitch) + 13}>
-      {pitch_letter(note.pitch, black_keys.spelling)}
+    <text class="letter" x={left + letter_at} y={top_of(note.pitch) + 13}>
+      {letter}
+      // Fonts differ widely in the space around a sign, so it's placed by its middle.
+      if is_black(note.pitch) {
+        <tspan class="sign" x={left + sign_at}>{name.replace(letter, "")}</tspan>
+      }
     </text>
   </g>
 }
