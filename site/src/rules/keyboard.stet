@@ -22,6 +22,16 @@ pub fn is_black(pitch: Pitch) -> Bool { height(pitch) % 2 == 1 }
 pub const all_keys: List<Pitch> = List.filled_by(pitch_count, pitch => Pitch(pitch))
 pub const white_keys: List<Pitch> = all_keys.filter(pitch => not is_black(pitch))
 
+// The code and the claims share the table of heights, so this says what it has to mean.
+pub proof fn heights_follow_a_piano(pitch: Pitch) {
+  claim is_black(pitch) == ((pitch + 12 - middle_c) % 12 is 1 | 3 | 6 | 8 | 10)
+  claim if is_black(pitch) {
+    2 * height(pitch) == height(pitch - 1) + height(pitch + 1)
+  } else {
+    white_keys.get(height(pitch) / 2) == pitch
+  }
+}
+
 // A fifth was four white keys before there were black ones, and between white keys it still is.
 pub proof fn a_fifth_is_four_white_keys(low: Pitch, high: Pitch) {
   require not is_black(low) and not is_black(high)

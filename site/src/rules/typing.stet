@@ -1,5 +1,5 @@
 // What the keys do to a tune and to the cursor on its grid.
-import ./keyboard { height, middle_c, white_keys }
+import ./keyboard { height, is_black, middle_c, white_keys }
 import ./notation { Spelling, pitch_letter }
 import ./note { Note, Pitch, Step, step_count, steps_per_beat }
 import ./rows { BlackKeys }
@@ -17,6 +17,10 @@ pub fn Cursor.cell(self) -> Cell? { Cell { step: try Step.of(@step), pitch: @pit
 
 // A cursor whose row has gone moves to the white key below.
 pub fn Cursor.settle(edit self, black_keys: BlackKeys) {
+  claim @step == old @step
+  claim @pitch == old @pitch - (if black_keys == :off and is_black(old @pitch) { 1 } else { 0 })
+  claim never panics
+
   @pitch = black_keys.rows_above(@pitch, 0) else panic("every pitch is given a row")
 }
 
