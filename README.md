@@ -25,7 +25,7 @@ If a black key reaches a grid while Black keys is Off, it goes to Sharps. It goe
 
 A link may spell a black key as `C#4` or `Db4`, and Copy link uses the names that are showing. In an address, `#` has to be written `%23`. `E#`, `B#`, `Cb` and `Fb` can't be read.
 
-Roughness and nearness are counted in white keys, with a black key halfway between its neighbors, so the roughness may end in ½.
+Roughness and nearness are counted in white keys, with a black key halfway between its neighbors, so the roughness may end in ½. The pool draws a semitone as wide as a white key when the tunes use both of its notes, so that the shift shows.
 
 Changing a tune works out the changes and their order afresh, and Undo takes that back. Space plays and pauses unless a control has the focus. Press `?` for the other keys.
 
@@ -57,10 +57,13 @@ These are proved too. Each proof stops where the right-hand column begins.
 | A change lands where it's dropped, and the rest keep their order, unless it would pass one that makes room for it or needs its room | Where it lands otherwise, and what it pushes along |
 | Smooth never raises the roughness figure | That the figure is the sum of the squares of each stage's leaps and silences, and that Smooth finds the least with up to six changes. With more, it may miss the very best order |
 | A kept stage is exactly the new tadpole, and the frog stays as it was. If the same changes are left, they keep their order, and otherwise they're smoothed | That the creature is saved, and that other tabs don't lose it |
-| A tune that's written as text reads back exactly. A saved or shared pair comes back with the same changes in the same order | That the text gets through the address and the browser's storage unchanged |
+| A tune that's written as text, in sharps or in flats, reads back exactly. A saved or shared pair comes back with the same changes in the same order | That each name stands for the right key, and that the text gets through the address and the browser's storage unchanged |
 | A tune counts as being in some Earlier tunes just when bringing them back would give it | The other places where it counts, and that a pair is set aside just when a tune would be lost |
 | Writing a note gives that note and just what's left of the old ones. One that it overlaps keeps its part before the new note, or if it has none, its part after | Which note a key or a drag writes |
 | A letter harms no note behind the cursor, and leaves the cursor just past its own, so Backspace takes back that note alone | Which key does which, and the pitch that a letter stands for |
+| Raising or lowering changes the note behind the cursor by a semitone, and no other. The cursor keeps its column and takes the new pitch. With no such note, or beyond G3 or E5, nothing changes | That it's the note which Backspace would take back, and that it's one step for Undo |
+| Off counts as able to show two tunes just when all of their notes have rows of their own. Fitting Black keys to two tunes always gives them those rows, and only moves it from Off, when it has to | That it's fitted on every route to a grid, which routes give Flats, and that the rows are drawn and remembered |
+| A black key lies halfway between its neighbors, and between white keys, seven semitones allow the same shifts as four white keys did | That tunes on white keys keep their changes, order and roughness. That's compared with the page as it was, for every pair of the old songs and 200 other pairs |
 | A drag leaves alone every note but the one that's held and those that it lands on. A click on a note erases just that note | Which cell and note are under the pointer |
 
 The rest is **only tested:**
@@ -72,7 +75,8 @@ The rest is **only tested:**
 - A note that the pool shows as sounding has been sent to the speaker, even after a pause inside it.
 - Each button, key and gesture hands the right tune, note or stage to the proved code.
 - Each note is sent to the speaker on time and for its length, and never before the speaker has been woken.
-- The sound has the right pitches, lengths and rests, doesn't clip, stops at Pause, and takes up a paused note at Play. test/sound.mjs records the built page in Chromium, and writes down the notes from the samples. No test can say whether the voice is pleasant.
+- At 390 and 1280 wide, the rows keep their height and a half-beat note holds its name. A semitone's shift moves a note in the pool by at least a quarter of its thickness.
+- The sound has the right pitches (all 22), lengths and rests, doesn't clip, stops at Pause, and takes up a paused note at Play. test/sound.mjs records the built page in Chromium, and writes down the notes from the samples. No test can say whether the voice is pleasant.
 
 That a stage or a dragged row is within the list is **checked at run time,** wherever it isn't proved.
 
@@ -80,9 +84,9 @@ That a stage or a dragged row is within the list is **checked at run time,** whe
 
 | In site/src | What it has |
 |-|-|
-| rules/ | Plain functions and their claims. Start at growth.stet. matching.stet finds the changes, smoothing.stet proposes an order, order.stet keeps any order safe, and stages.stet carries it out |
+| rules/ | Plain functions and their claims. Start at growth.stet. matching.stet finds the changes, smoothing.stet proposes an order, order.stet keeps any order safe, and stages.stet carries it out. keyboard.stet places the black keys, and rows.stet gives them rows |
 | rules/proofs/ | The longer lemmas |
-| state/ | The tunes with their history, the player, the kept creatures, and the earlier tunes |
+| state/ | The tunes with their history, the player, the choice of Black keys, the kept creatures, and the earlier tunes |
 | sound/ | The Speaker port, and the synthesizer behind it |
 | views/ | The pool, the grids and the list |
 | *.tests | Page tests |
