@@ -41,7 +41,13 @@ pub fn first_spelling(score: Str) -> Spelling {
 }
 
 // What's saved is always written with sharps, so that equal tunes are saved as equal text.
-pub fn write(tune: Tune) -> Text { write_with(tune, :sharps) }
+pub fn write(tune: Tune) -> Text {
+  claim spells(result, tune)
+  claim never panics
+  claim terminates
+
+  write_with(tune, :sharps)
+}
 
 pub fn write_with(tune: Tune, spelling: Spelling) -> Text {
   claim spells(result, tune)
