@@ -17,6 +17,7 @@ It's written in Stet, whose pages are experimental. This one has only been tried
 - **Type `#` or `+`** to raise the note that Backspace would take back by a semitone, and `-` to lower it. A letter writes the nearest white key of that name, or the lower of two that are as near.
 - **Linger** repeats the stage that you're at. The slider and the list go to any other. If you write or reorder while it plays, a note that lands under the swimmer partway through isn't sung, or shown as sounding, until the next lap.
 - **Reorder the changes** by dragging them, or with Smooth, Start to end and Shuffle. If one change makes room for another, it stays ahead of it. A reordering leaves the pool at the stage that it has reached, and so do its Undo and Redo. If that stage's tune changes, its lap starts again, whether it's playing or paused. A lingering lap that's playing keeps its beat.
+- **Leave a change out** with the × on its row. That edits the frog: a note that was to be shifted or removed stays as the tadpole has it, and one that was to be added leaves a rest. The changes that are left keep their order, unless the notes now match another way, and then they're smoothed afresh. The pool stays at its stage, whose number drops by one if that change had been made, or goes to the last if the list is now too short. Undo, saving and the lap treat it as they do writing on the frog's grid.
 - **Keep as the new tadpole** starts from the current stage. The changes that are left keep their order, unless its notes now match the frog's another way, and then they're smoothed afresh. It also saves that creature under the pool, to use as either tune later.
 - **Copy link** shares both tunes and the order. The browser remembers them too. Opening a link saves nothing. Once you change its tunes they become yours, and the ones that you had before wait under the pool as **Earlier tunes**.
 - **A tune that you replace is set aside.** If Keep, a song, a kept creature or Bring them back would replace a tune that's nowhere else, the old pair first goes under the pool as Earlier tunes, with its order. A tune is somewhere else if it's in the songbook, stays on either grid, is a kept creature, or is in some Earlier tunes, and an empty one needs no saving. If the browser won't store the pair, the page says so and replaces nothing. Clear, Swap and editing don't set aside the tunes that they change, and Undo leaves the shelf as it is.
@@ -25,9 +26,11 @@ If a black key reaches a grid while Black keys is Off, it goes to Sharps. It goe
 
 A link may spell a black key as `C#4` or `Db4`, and Copy link uses the names that are showing. In an address, `#` has to be written `%23`. `E#`, `B#`, `Cb` and `Fb` can't be read.
 
+If a change that's left out was making room for others, the note that stays is written over their notes, and cuts them back as it would on the grid. A change whose note is only cut short keeps its place in the list, and one that has nothing left to do goes. A shift whose new note is wholly covered has lost its match, so the list is smoothed.
+
 Roughness and nearness are counted in white keys, with a black key halfway between its neighbors, so the roughness may end in ½. The pool draws a semitone as wide as a white key when the tunes use both of its notes, so that the shift shows.
 
-Changing a tune works out the changes and their order afresh, and Undo takes that back. Space plays and pauses unless a control has the focus. Press `?` for the other keys.
+Apart from Keep and leaving a change out, changing a tune works out the changes and their order afresh, and Undo takes that back. Space plays and pauses unless a control has the focus. Press `?` for the other keys.
 
 ## Limits
 
