@@ -1,5 +1,6 @@
 // A growth is the whole way from one tune to another. Its claims are the rules of the page.
 import ./change { Change, are_in_safe_order, connect, is_small, most_changes }
+import ./leaving_out { cut_back, frog_without }
 import ./matching
 import ./note { Note, steps_per_bar }
 import ./order { are_same_changes, can_be_followed, is_free_to_move, is_moved }
@@ -100,9 +101,25 @@ pub fn Growth.from_stage(self, stage: Int) -> Growth {
   claim never panics
   claim terminates
 
-  (rest, regrown) = (@changes[stage..], Growth(@stages[stage], @frog))
-  kept = regrown.following(rest)
-  if kept.changes == rest { kept } else { regrown.smoothed() }
+  Growth(@stages[stage], @frog).in_order_or_smoothed(@changes[stage..])
+}
+
+// Changes the frog so that a change is no longer needed.
+pub fn Growth.without(self, at: Int) -> Growth {
+  require 0 <= at < @changes.size
+
+  regrown = Growth(@tadpole, frog_without(@frog, @changes[at]))
+  regrown.in_order_or_smoothed(changes_left(@changes, @changes[at], regrown.changes))
+}
+
+// The old changes that are still needed, in their old order.
+fn changes_left(changes: [Change], left_out: Change, needed: [Change]) -> List<Change> {
+  changes.filter_map(change => cut_back(change, left_out)).filter(change => needed.has(change))
+}
+
+fn Growth.in_order_or_smoothed(self, wish: [Change]) -> Growth {
+  kept = @following(wish)
+  if kept.changes == wish { kept } else { @smoothed() }
 }
 
 pub fn Growth.roughness_in_quarters(self) -> Int {

@@ -69,7 +69,7 @@ pub spec fn is_part_of(part: Note, whole: Note) -> Bool {
 }
 
 // A note that's written in the middle of another leaves only its beginning.
-fn left_beside(other: Note, note: Note) -> Note? {
+pub fn left_beside(other: Note, note: Note) -> Note? {
   claim every kept: Note { (result == kept) == remains_of(kept, other, note) }
 
   if not other.overlaps(note) { return other }
