@@ -58,6 +58,13 @@ pub fn replace_tune(role: Role, chosen: Tune, spelling: Spelling = :sharps) {
   replace_with(with_tune(role, chosen), spelling)
 }
 
+// This is an edit of the frog too, but one that keeps the order and the pool's place in it.
+pub fn leave_out(at: Int) {
+  regrown = @growth.without(at)
+  still_made = if at < @stage { @stage - 1 } else { @stage }
+  commit(Pond { growth: regrown, stage: min(still_made, regrown.last_stage()) })
+}
+
 pub fn swap_tunes() { commit(with_tunes(@growth.frog, @growth.tadpole)) }
 
 fn with_tune(role: Role, given: Tune) -> Pond {

@@ -1,4 +1,5 @@
 // The list of changes, in which each row leads to the stage that its change makes.
+import icons { Icon }
 import page
 import extra/sortable { Sortable }
 import widgets/toasts
@@ -65,7 +66,16 @@ pub view ChangeList() {
         on.move={drop(value)}
       >
         view row(change) {
-          if @changes.find(change) is some(at) { <StageButton stage={at + 1}/> }
+          if @changes.find(change) is some(at) {
+            <StageButton stage={at + 1}/>
+            <button
+              class="plain leave-out"
+              aria-label="Leave out change {at + 1}"
+              on.click={pond.leave_out(at)}
+            >
+              <Icon name={icons.x}/>
+            </button>
+          }
         }
       </Sortable>
     </div>
@@ -73,7 +83,7 @@ pub view ChangeList() {
       if @changes.is_empty() {
         "Once the tunes differ, their changes are listed here."
       } else {
-        "Click a row to go there. Drag its handle to reorder."
+        "Click a row to go there, or its × to leave that change out. Drag its handle to reorder."
       }
     </p>
   </section>

@@ -1,0 +1,199 @@
+// Page tests of leaving a change out.
+import test_tabs { BrowserTab, css, open_tab, wait }
+import ./sound/speaker { Speaker }
+import ./visits {
+  SilentSpeaker, caption, choose_song, grid_named, heard, listed, open_pond, open_small_pond,
+  outlook, play_slowly, pool_notes, tunes,
+}
+
+with test_tabs, Speaker = SilentSpeaker {}
+
+fn leave_out(tab: BrowserTab, number: Int) { tab.click("Leave out change {number}") }
+
+// Each change with its place, as in "Remove E5 at bar 1, beat 3".
+fn rows(tab: BrowserTab) -> List<Text> {
+  var found = listed(tab)
+  for at, place in tab.texts(css("li .what small")) { found[at].add(" at {place}") }
+
+  found
+}
+
+fn frog_song(tab: BrowserTab) -> Text {
+  tab.texts(css("[aria-label='Song for the frog']")).join("")
+}
+
+test "a shift that's left out leaves the tadpole's note, and one Undo brings it back" {
+  tab = open_tab("/")
+  (before, old_tunes) = (rows(tab), tunes(tab))
+  expect before[0] == "Shift C4 up to E4 at bar 1, beat 2"
+  leave_out(tab, 1)
+  expect tunes(tab) == old_tunes.replace("> E4:2 E4:2", "> E4:2 C4:2")
+  expect frog_song(tab) == "Your own tune"
+  for role in ["tadpole", "frog"] {
+    expect tab.texts(css(".editor.from-{role} .written.from-both")) == ["C", "G", "E", "C"]
+  }
+
+  expect rows(tab) == before[1..] and tab.is_visible("Roughness 287")
+  expect tab.count(css(".earlier")) == 0 and caption(tab) == "Tadpole stage 0 of 11"
+  tab.type("Stage", "11")
+  expect pool_notes(tab) == "E4 C4 F4 G4 G4 F4 E4 D4 C4 C4 D4 E4 D4 C4 C4"
+
+  tab.click("Undo")
+  expect frog_song(tab) == "Ode to Joy" and rows(tab) == before and before.size == 12
+  expect tab.is_visible("Roughness 193") and tab.is_disabled("Undo")
+}
+
+test "the stage's number drops only if the change had been made" {
+  notes = "C4 E4 G4 G4 G4 F4 G4 F4 F4 E4 E4 D4 D4 C4"
+  tab = open_tab("/")
+  tab.type("Stage", "4")
+  expect listed(tab)[1] == "Shift G4 down to F4"
+  leave_out(tab, 2)
+  expect caption(tab).ends_with("stage 3 of 11") and pool_notes(tab) == notes
+  expect listed(tab)[10] == "Shift E4 down to D4"
+  leave_out(tab, 11)
+  expect caption(tab).ends_with("stage 3 of 10") and pool_notes(tab) == notes
+  expect tab.is_visible("Roughness 185")
+}
+
+test "the change that made the current stage counts as made, and the next doesn't" {
+  (number, stage, notes) = each((2, 1, "C4 D4"), (3, 2, "C4 E4"))
+  tab = open_small_pond()
+  tab.type("Stage", "2")
+  leave_out(tab, number)
+  expect caption(tab).ends_with("stage {stage} of 2") and pool_notes(tab) == notes
+}
+
+test "a note that was to be added leaves a rest" {
+  tab = open_tab("/")
+  expect listed(tab)[8] == "Add D4 for 1 beat"
+  leave_out(tab, 9)
+  expect tunes(tab)
+    .ends_with("> E4:2 E4:2 F4:2 G4:2 G4:2 F4:2 E4:2 -:2 C4:2 C4:2 D4:2 E4:2 D4:3 C4:1 C4:4")
+  expect tab.is_visible("11 changes") and tab.is_visible("Roughness 195")
+}
+
+test "a note that was to be removed stays, until the tunes are the same" {
+  tab = open_tab("/?tadpole=C4:2+D4:2+E4:2&frog=C4:2")
+  expect listed(tab)[1] == "Remove E4"
+  leave_out(tab, 2)
+  tab.click("Copy link")
+  expect tab.copied()?.ends_with("?tadpole=C4:2+D4:2+E4:2&frog=C4:2+-:2+E4:2&order=0") == true
+  leave_out(tab, 1)
+  expect tab.is_visible("0 changes") and listed(tab).is_empty()
+  expect outlook(tab) == "The two tunes are the same, so change one of them."
+}
+
+test "what's left keeps its order and its flats through a reload" {
+  tab = open_tab("/")
+  choose_song(tab, "frog", "Twinkle in Minor")
+  tab.click("Start to end")
+  leave_out(tab, 1)
+  tab.reload()
+  expect rows(tab) == [
+    "Shift A4 down to A♭4 at bar 2, beat 2",
+    "Shift E4 down to E♭4 at bar 3, beat 3",
+    "Shift E4 down to E♭4 at bar 3, beat 4",
+  ]
+}
+
+test "Space plays straight afterwards, and no lap has the change" {
+  tab = open_tab("/?tadpole=C4:2+D4:2+E4:2&frog=E4:2+F4:2+G4:2")
+  tab.set_frame_rate(4)
+  tab.click("Start to end")
+  match each("click", "enter", "space") {
+    "click" => leave_out(tab, 2)
+    key => tab.press_in("Leave out change 2", key)
+  }
+
+  expect tab.is_visible("Play")
+  tab.press("space")
+  wait(10s)
+  expect heard() == "C4 D4 E4 " + "E4 D4 E4 " + "E4 D4 G4" and tab.is_visible("Grow again")
+}
+
+test "a change that made room takes the one that needed it along, and the rest keep their order" {
+  tab = open_tab("/")
+  tab.click("Start to end")
+  before = rows(tab)
+  expect listed(tab)[5..7] == ["Shift G4 down to E4, 1 beat shorter", "Add D4 for 1 beat"]
+  leave_out(tab, 6)
+  after = before[..5] + before[7..]
+  expect rows(tab) == after
+  tab.click("Undo")
+  expect rows(tab) == before
+  tab.click("Redo")
+  expect rows(tab) == after
+}
+
+test "if the list gets too short for the stage, the pool goes to the last" {
+  tab = open_small_pond()
+  tab.type("Stage", "3")
+  leave_out(tab, 1)
+  expect caption(tab) == "Frog stage 1 of 1" and pool_notes(tab) == "C4 E4 E5"
+  tab.click("Undo")
+  expect caption(tab) == "Frog stage 3 of 3" and pool_notes(tab) == "C4 E4 G3"
+}
+
+test "it sets aside one's own tunes when a link's are changed, and nothing else" {
+  tab = open_small_pond()
+  for number in [3, 2] { leave_out(tab, number) }
+
+  expect tab.count(css(".earlier")) == 0
+  tab.visit("/?tadpole=A4:2+B4:2&frog=")
+  leave_out(tab, 1)
+  expect tab.count(css(".earlier")) == 1
+  tab.click("Earlier tunes 1")
+  tab.click("Bring them back")
+  expect tunes(tab) == "C4:2 D4:2 E5:4 > C4:2 D4:2"
+}
+
+test "another tab follows, with the same order" {
+  (tab, other_tab) = (open_tab("/"), open_tab("/"))
+  tab.click("Start to end")
+  leave_out(other_tab, 1)
+  leave_out(tab, 1)
+  expect rows(tab).size == 10 and rows(other_tab) == rows(tab)
+}
+
+// A beat takes half a second, and the edit comes during the second.
+test "the lap starts again just when it would after writing" {
+  set_time_limit(120s)
+  (buttons, expected) = each<(List<Text>, Text)>(
+    (["Play"], "C4 D4 E5"),
+    (["Linger", "Play"], "E5"),
+    (["Hear the tadpole tune"], "E5"),
+    (["Play", "Pause"], "C4 D4 E5"),
+    (["Linger", "Play", "Pause"], "C4 D4 E5"),
+  )
+  tab = open_small_pond()
+  tab.set_frame_rate(4)
+  tab.type("Tempo", "120")
+  for button in buttons {
+    tab.click(button)
+    if button is not "Linger" { wait(600ms) }
+  }
+
+  before = listed(tab)
+
+  // Enter erases the frog's first note. A new note would be sounded as it's written.
+  if each(false, true) { leave_out(tab, 3) } else { tab.press_in(grid_named("Frog tune"), "enter") }
+  expect listed(tab) != before
+  if buttons.has("Pause") { tab.click("Play") }
+  wait(1200ms)
+  expect heard() == "C4 D4 {expected}"
+}
+
+test "Tab reaches each row's button, and goes on from the same place once its row has gone" {
+  tab = open_small_pond()
+  tab.press_in(css("li:nth-child(2) .stage"), "tab")
+  expect tab.is_focused("Leave out change 2")
+  tab.press("enter")
+  for _ in 0..3 { tab.press("tab") }
+
+  expect tab.is_focused("Leave out change 2") and listed(tab) == ["Remove E5", "Add G3 for 1 beat"]
+}
+
+test "the hint mentions it" {
+  expect open_tab("/").has_text(css(".changes .hint"), "× to leave that change out")
+}
