@@ -1,5 +1,5 @@
 // Page tests of leaving a change out.
-import test_tabs { BrowserTab, css, open_tab, wait }
+import test_tabs { BrowserTab, css, open_blank_tab, open_tab, wait }
 import ./sound/speaker { Speaker }
 import ./visits {
   SilentSpeaker, caption, choose_song, grid_named, heard, listed, open_pond, open_small_pond,
@@ -196,4 +196,28 @@ test "Tab reaches each row's button, and goes on from the same place once its ro
 
 test "the hint mentions it" {
   expect open_tab("/").has_text(css(".changes .hint"), "× to leave that change out")
+}
+
+test "on a phone the button is big enough for a finger, and a tap only leaves its change out" {
+  tab = open_blank_tab()
+  tab.add_touch_screen()
+  tab.resize(390, 800)
+  tab.visit("/")
+  buttons = tab.bounding_boxes(css(".leave-out"))
+  expect buttons.size == 12 and buttons.all(box => box.width >= 44.0 and box.height >= 44.0)
+  expect not tab.overflows_horizontally(css("html"))
+    and not tab.overflows_horizontally(css(".stages"))
+  tab.tap("Leave out change 9")
+  expect caption(tab) == "Tadpole stage 0 of 11" and tab.is_visible("Roughness 195")
+}
+
+// Before there was a button, they had 140.45 pixels.
+test "on a laptop the row's words have as much room as they had" {
+  tab = open_tab("/")
+  tab.resize(1280, 800)
+  expect tab.bounding_boxes(css("li .what")).count(box => box.width >= 140.45) == 12
+  button = tab.bounding_box("Leave out change 1")
+  expect button.width >= 24.0
+    and not button.overlaps(tab.bounding_box(css("li:first-child .stage")))
+  expect not tab.overflows_horizontally(css(".stages"))
 }
