@@ -221,3 +221,26 @@ test "on a laptop the row's words have as much room as they had" {
     and not button.overlaps(tab.bounding_box(css("li:first-child .stage")))
   expect not tab.overflows_horizontally(css(".stages"))
 }
+
+test "a press that slips a little still leaves the change out" {
+  tab = open_small_pond()
+  tab.point_at("Leave out change 2", 10.0, 10.0)
+  tab.pointer_down()
+  tab.point_at("Leave out change 2", 14.0, 20.0)
+  tab.pointer_up()
+  expect listed(tab) == ["Remove E5", "Add G3 for 1 beat"]
+}
+
+test "the longest list doesn't scroll away from a change that's left out" {
+  set_time_limit(120s)
+  tab = open_pond("G3:1 ".repeat(32), "E5:1 ".repeat(32))
+  tab.resize(1280, 720)
+  tab.type("Stage", "64")
+  tab.scroll_by(css(".stages"), 0.0, -9000.0)
+  wait(1s)
+  top = tab.bounding_box(css(".first-stage"))
+  leave_out(tab, 1)
+  expect caption(tab) == "Frog stage 62 of 62" and tab.bounding_box(css(".first-stage")) == top
+  tab.click("Previous stage")
+  expect tab.bounding_box(css("[aria-current=step]")).overlaps(tab.bounding_box(css(".stages")))
+}

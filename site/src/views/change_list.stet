@@ -26,12 +26,22 @@ fn drop(move: sortable.Move<Change>) {
 }
 
 pub view ChangeList() {
+  var followed_stage: Int? = none
+
   live changes = pond.growth.changes
+
+  // The stage may get a new number, but the list stays where it is, under the pointer.
+  fn leave_out(at: Int) {
+    pond.leave_out(at)
+    @followed_stage = pond.stage
+  }
 
   // Only the list is scrolled, so that the page doesn't jump while someone is reading or writing.
   task keep_stage_in_view {
     restart on pond.stage
 
+    if @followed_stage == pond.stage { return }
+    @followed_stage = pond.stage
     await next_draw()
     frame = page.rect("#stages") else return
     first = page.rect(".first-stage") else return
@@ -71,7 +81,9 @@ pub view ChangeList() {
             <button
               class="plain leave-out"
               aria-label="Leave out change {at + 1}"
-              on.click={pond.leave_out(at)}
+              // Otherwise a press that slips a little would start to drag the row.
+              on.pointerdown={event.stop_propagation()}
+              on.click={leave_out(at)}
             >
               <Icon name={icons.x}/>
             </button>
