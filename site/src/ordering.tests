@@ -10,7 +10,9 @@ with test_tabs, Speaker = SilentSpeaker {}
 
 fn verbs(tab: BrowserTab) -> Text { listed(tab).map(text => "{text.cut(' ').0}").join(" ") }
 
-fn handle(row: Int) -> Text { css(".stages li:nth-child({row}) button:not(.stage, .leave-out)") }
+fn handle(row: Int) -> Text {
+  css(".stages li:nth-child({row}) button:not(.stage, .leave-out)")
+}
 
 fn move_by_keys(tab: BrowserTab, row: Int, keys: [Str]) {
   tab.press_in(handle(row), "space")

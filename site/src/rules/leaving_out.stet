@@ -1,12 +1,24 @@
 // What leaving a change out does to the frog, and to the other changes.
-import ./change { Change }
+import ./change { Change, are_in_safe_order, may_precede }
 import ./note { Note }
 import ./tune { Tune }
-import ./writing { left_beside, remains_of, written_over }
+import ./writing { is_part_of, left_beside, remains_of, written_over }
 
 // The change may have been making room for other notes. The note that stays is written over those.
 pub fn frog_without(frog: Tune, change: Change) -> Tune {
   claim every kept: Note { result.has(kept) == is_in_frog_without(kept, frog, change) }
+  claim if change.taken() is some(stays) { result.has(stays) }
+  claim if change.given() is some(given) and frog.has(given) and change.taken() != given {
+    not result.has(given)
+  }
+
+  claim every note: Note {
+    if frog.has(note)
+        and change.given() != note
+        and not (change.taken() is some(stays) and stays.overlaps(note)) {
+      result.has(note)
+    }
+  }
 
   var rest = frog
   if change.given() is some(note) { rest.remove(note) }
@@ -24,9 +36,66 @@ pub spec fn is_in_frog_without(kept: Note, frog: Tune, change: Change) -> Bool {
   }
 }
 
+// The stage still has the note that the change would take, and lacks the one that it would give.
+pub spec fn is_never_made(change: Change, stage: Tune) -> Bool {
+  match change {
+    :add(added) => not stage.has(added)
+    :remove(removed) => stage.has(removed)
+    :shift(from, to) => stage.has(from) and not stage.has(to)
+  }
+}
+
+// The other changes that are still needed, in their old order.
+pub fn changes_left(others: [Change], left_out: Change, needed: [Change]) -> List<Change> {
+  claim result
+    == others.filter_map(other => cut_back(other, left_out)).filter(cut => needed.has(cut))
+  claim if are_safe_and_apart(others) { are_in_safe_order(result) }
+  claim if every other in others { needed.has(other) and not other.waits_for(left_out) } {
+    result == others
+  }
+
+  var left = List<Change>()
+  for done, other in others {
+    invariant left == others[..done]
+      .filter_map(other_ => cut_back(other_, left_out))
+      .filter(cut => needed.has(cut))
+    invariant if are_safe_and_apart(others) {
+      are_in_safe_order(left) and every cut in left {
+        every later in done..others.size { is_clear_of(cut, others[later]) }
+      }
+    }
+
+    invariant if every one in others { needed.has(one) and not one.waits_for(left_out) } {
+      left == others[..done]
+    }
+
+    if cut_back(other, left_out) is some(cut) and needed.has(cut) { left.push(cut) }
+  }
+
+  left
+}
+
+// An order like this stays safe however its new notes are cut back.
+pub spec fn are_safe_and_apart(changes: [Change]) -> Bool {
+  every later in 0..changes.size {
+    every earlier in 0..later { is_clear_of(changes[earlier], changes[later]) }
+  }
+}
+
+pub spec fn is_clear_of(first: Change, second: Change) -> Bool {
+  may_precede(first, second)
+    and not (first.given() is some(a) and second.given() is some(b) and a.overlaps(b))
+}
+
 // The same change, with its new note cut back as the frog's is. Returns none if that's covered.
-pub fn cut_back(change: Change, left_out: Change) -> Change? {
+fn cut_back(change: Change, left_out: Change) -> Change? {
   claim if not change.waits_for(left_out) { result == change }
+  claim if result is some(cut) {
+    cut.taken() == change.taken() and match (cut.given(), change.given()) {
+      (some(part), some(whole)) => is_part_of(part, whole)
+      (part, whole) => part == whole
+    }
+  }
 
   stays = left_out.taken() else return change
   match change {
