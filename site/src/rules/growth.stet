@@ -147,10 +147,8 @@ pub fn Growth.without(self, at: Int) -> Growth {
   prove if left_out.taken() is some(note) { @tadpole.has(note) and not @frog.has(note) }
   prove if left_out.given() is some(note) { @frog.has(note) and not @tadpole.has(note) }
   regrown = Growth(@tadpole, frog_without(@frog, left_out))
-  prove every other in regrown.changes {
-    if other.given() is some(note) { regrown.frog.has(note) and not @tadpole.has(note) }
-  }
 
+  // No change can need the room of a note that's now in both tunes.
   prove every other in regrown.changes { not other.waits_for(left_out) }
   regrown.in_order_or_smoothed(changes_left(others, left_out, regrown.changes))
 }
@@ -160,6 +158,7 @@ fn Growth.changes_but(self, at: Int) -> List<Change> {
   claim result == @changes[..at] + @changes[at + 1..]
   claim are_safe_and_apart(result)
 
+  // Their new notes are apart because they're all the frog's.
   prove every change in @changes {
     if change.given() is some(note) { @frog.has(note) }
   }

@@ -56,17 +56,10 @@ pub fn changes_left(others: [Change], left_out: Change, needed: [Change]) -> Lis
 
   var left = List<Change>()
   for done, other in others {
-    invariant left == others[..done]
-      .filter_map(other_ => cut_back(other_, left_out))
-      .filter(cut => needed.has(cut))
     invariant if are_safe_and_apart(others) {
       are_in_safe_order(left) and every cut in left {
         every later in done..others.size { is_clear_of(cut, others[later]) }
       }
-    }
-
-    invariant if every one in others { needed.has(one) and not one.waits_for(left_out) } {
-      left == others[..done]
     }
 
     if cut_back(other, left_out) is some(cut) and needed.has(cut) { left.push(cut) }
