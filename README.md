@@ -53,13 +53,15 @@ These are proved too. Each proof stops where the right-hand column begins.
 
 | Proved | Only tested |
 |-|-|
-| Working out, reordering and smoothing the stages always finishes, and never panics. The same goes for reading any text as a tune or an order | That the state, the views and the sound don't panic |
+| Working out, reordering and smoothing the stages always finishes, and never panics, and so does leaving a change out. The same goes for reading any text as a tune or an order | That the state, the views and the sound don't panic |
 | The series is short. No way of pairing the notes that differ into small shifts, without crossing, needs fewer changes | That the nearer note is matched when there's a tie |
 | Every note of every stage ends within the lap, which is the fewest whole bars that hold both tunes, and at least one | That the whole lap is played and drawn |
 | Reordering leaves the two tunes as they were, and neither loses nor invents a change. A safe order is followed exactly | Which order each button asks for, and what becomes of an unsafe one |
 | A change lands where it's dropped, and the rest keep their order, unless it would pass one that makes room for it or needs its room | Where it lands otherwise, and what it pushes along |
 | Smooth never raises the roughness figure | That the figure is the sum of the squares of each stage's leaps and silences, and that Smooth finds the least with up to six changes. With more, it may miss the very best order |
 | A kept stage is exactly the new tadpole, and the frog stays as it was. If the same changes are left, they keep their order, and otherwise they're smoothed | That the creature is saved, and that other tabs don't lose it |
+| Leaving a change out never alters the tadpole. Every stage then has the note that it would have taken, and none has the one that it would have given. The frog's other notes stay, except that those in the way are cut back as by writing | That the button leaves out its own row's change, which stage the pool is then at, and that one Undo brings back the frog, the changes and their order |
+| If just the other changes are left after that, or some of them, they keep their order. If the notes match another way, they're smoothed | That a change whose note is cut short counts as the same change |
 | A tune that's written as text, in sharps or in flats, reads back exactly. A saved or shared pair comes back with the same changes in the same order | That each name stands for the right key, and that the text gets through the address and the browser's storage unchanged |
 | A tune counts as being in some Earlier tunes just when bringing them back would give it | The other places where it counts, and that a pair is set aside just when a tune would be lost |
 | Writing a note gives that note and just what's left of the old ones. One that it overlaps keeps its part before the new note, or if it has none, its part after | Which note a key or a drag writes |
@@ -79,6 +81,7 @@ The rest is **only tested:**
 - Each button, key and gesture hands the right tune, note or stage to the proved code.
 - Each note is sent to the speaker on time and for its length, and never before the speaker has been woken.
 - At 390 and 1280 wide, the rows keep their height and a half-beat note holds its name. A semitone's shift moves a note in the pool by at least a quarter of its thickness.
+- The × that leaves a change out can be reached by Tab, and Space plays after it. It's at least 44 pixels each way at 390 wide, and takes no room from the row's words at 1280.
 - The sound has the right pitches (all 22), lengths and rests, doesn't clip, stops at Pause, and takes up a paused note at Play. test/sound.mjs records the built page in Chromium, and writes down the notes from the samples. No test can say whether the voice is pleasant.
 
 That a stage or a dragged row is within the list is **checked at run time,** wherever it isn't proved.
@@ -87,7 +90,7 @@ That a stage or a dragged row is within the list is **checked at run time,** whe
 
 | In site/src | What it has |
 |-|-|
-| rules/ | Plain functions and their claims. Start at growth.stet. matching.stet finds the changes, smoothing.stet proposes an order, order.stet keeps any order safe, and stages.stet carries it out. keyboard.stet places the black keys, and rows.stet gives them rows |
+| rules/ | Plain functions and their claims. Start at growth.stet. matching.stet finds the changes, smoothing.stet proposes an order, order.stet keeps any order safe, and stages.stet carries it out. leaving_out.stet takes a change back out of the frog. keyboard.stet places the black keys, and rows.stet gives them rows |
 | rules/proofs/ | The longer lemmas |
 | state/ | The tunes with their history, the player, the choice of Black keys, the kept creatures, and the earlier tunes |
 | sound/ | The Speaker port, and the synthesizer behind it |

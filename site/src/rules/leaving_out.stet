@@ -83,6 +83,11 @@ pub spec fn is_clear_of(first: Change, second: Change) -> Bool {
 // The same change, with its new note cut back as the frog's is. Returns none if that's covered.
 fn cut_back(change: Change, left_out: Change) -> Change? {
   claim if not change.waits_for(left_out) { result == change }
+  claim (result is none)
+    == (change.given() is some(note)
+      and left_out.taken() is some(stays)
+      and stays.start <= note.start
+      and note.end() <= stays.end())
   claim if result is some(cut) {
     cut.taken() == change.taken() and match (cut.given(), change.given()) {
       (some(part), some(whole)) => is_part_of(part, whole)
