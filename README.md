@@ -41,7 +41,9 @@ Apart from Keep and leaving a change out, changing a tune works out the changes 
 
 ## The rules
 
-These are **proved** for any two tunes and any order that the page allows. They're claims on the types `Growth` and `Tune`, so no handler, link or saved text can make a value that breaks them.
+The proofs are about the tunes, changes and stages that the page works out. They don't cover what's drawn, what's heard, or what each button asks for, which are only tested.
+
+These are **proved** for any two tunes and any order that the page allows. They're claims on the types `Growth` and `Tune`, so no button, link or saved text can break them.
 
 - The first and last stages are exactly the two tunes.
 - Neighboring stages differ by the one change that's listed between them, and by nothing else.
@@ -49,27 +51,27 @@ These are **proved** for any two tunes and any order that the page allows. They'
 - A note that's in both tunes, with the same pitch, start and length, is in every stage. No stage has a note that's in neither.
 - No stage has two notes that sound at once, or a note of zero length.
 
-These are proved too. Each proof stops where the right-hand column begins.
+These are proved too. Each proof stops where the right-hand column begins. An order is *safe* if each change comes after any that make room for it.
 
 | Proved | Only tested |
 |-|-|
-| Working out, reordering and smoothing the stages always finishes, and never panics, and so does leaving a change out. The same goes for reading any text as a tune or an order | That the state, the views and the sound don't panic |
-| The series is short. No way of pairing the notes that differ into small shifts, without crossing, needs fewer changes | That the nearer note is matched when there's a tie |
-| Every note of every stage ends within the lap, which is the fewest whole bars that hold both tunes, and at least one | That the whole lap is played and drawn |
-| Reordering leaves the two tunes as they were, and neither loses nor invents a change. A safe order is followed exactly | Which order each button asks for, and what becomes of an unsafe one |
-| A change lands where it's dropped, and the rest keep their order, unless it would pass one that makes room for it or needs its room | Where it lands otherwise, and what it pushes along |
-| Smooth never raises the roughness figure | That the figure is the sum of the squares of each stage's leaps and silences, and that Smooth finds the least with up to six changes. With more, it may miss the very best order |
+| Working out the stages, reordering, smoothing and leaving a change out always finish, and never panic. So does reading any text as a tune or an order | That the rest of the page doesn't panic |
+| The series is short. No other way of matching the notes that differ needs fewer changes, if its shifts are small and don't pass each other | That the nearer note is matched when two ways need as few |
+| The lap is the fewest whole bars that hold both tunes, and at least one. Every note of every stage ends within it | That the whole lap is played and drawn |
+| Reordering leaves the two tunes as they were, and neither loses nor invents a change. A safe order is followed exactly | What becomes of an order that isn't safe |
+| A change lands where it's dropped, and the rest keep their order, if that's safe | Where it lands otherwise, and what it pushes along |
+| Smooth never raises the roughness figure | That it ever lowers it, and finds the least with up to six changes. That the figure is the sum of the squares of each stage's leaps and silences |
 | A kept stage is exactly the new tadpole, and the frog stays as it was. If the same changes are left, they keep their order, and otherwise they're smoothed | That the creature is saved, and that other tabs don't lose it |
-| Leaving a change out never alters the tadpole. Every stage then has the note that it would have taken, and none has the one that it would have given. The frog's other notes stay, except that those in the way are cut back as by writing | That the button leaves out its own row's change, which stage the pool is then at, and that one Undo brings back the frog, the changes and their order |
-| If just the other changes are left after that, or some of them, they keep their order. If the notes match another way, they're smoothed | That a change whose note is cut short counts as the same change |
+| Leaving a change out never alters the tadpole, and no stage then has that change made. The frog's other notes stay, except that any in the way of the tadpole's note are shortened or erased | Which stage the pool is then at, and that one Undo brings back the frog, the changes and their order |
+| After a change is left out, the rest keep their order if none of them is new. If any notes now match another way, the whole list is smoothed | That a change whose note is only cut short keeps its place. A shift that's cut until it isn't small doesn't (see REVIEWS.md) |
 | A tune that's written as text, in sharps or in flats, reads back exactly. A saved or shared pair comes back with the same changes in the same order | That each name stands for the right key, and that the text gets through the address and the browser's storage unchanged |
-| A tune counts as being in some Earlier tunes just when bringing them back would give it | The other places where it counts, and that a pair is set aside just when a tune would be lost |
-| Writing a note gives that note and just what's left of the old ones. One that it overlaps keeps its part before the new note, or if it has none, its part after | Which note a key or a drag writes |
-| A letter harms no note behind the cursor, and leaves the cursor just past its own, so Backspace takes back that note alone | Which key does which, and the pitch that a letter stands for |
-| Raising or lowering changes the note behind the cursor by a semitone, and no other. The cursor keeps its column and takes the new pitch. With no such note, or beyond G3 or E5, nothing changes | That it's the note which Backspace would take back, and that it's one step for Undo |
-| Off counts as able to show two tunes just when all of their notes have rows of their own. Fitting Black keys to two tunes always gives them those rows, and only moves it from Off, when it has to | That it's fitted on every route to a grid, which routes give Flats, and that the rows are drawn and remembered |
-| A black key lies halfway between its neighbors, and between white keys, seven semitones allow the same shifts as four white keys did | That tunes on white keys keep their changes, order and roughness. That's compared with the page as it was, for every pair of the old songs and 200 other pairs |
-| A drag leaves alone every note but the one that's held and those that it lands on. A click on a note erases just that note | Which cell and note are under the pointer |
+| Checking an Earlier tunes entry for a tune finds it just when Bring them back would give it | Looking for it anywhere else, and that a pair is set aside just when a tune would be lost |
+| Writing a note changes only the notes that it overlaps. Each keeps its part before the new note, or if it has none, any part after | Which note a key or a drag writes |
+| A letter harms no note that ends before the cursor. If there's room to write it, the cursor moves just past it, so Backspace takes back that note alone. Nothing is proved of later notes | The pitch and the length that a letter writes |
+| Raising or lowering moves one note by a semitone: the one just behind the cursor, or at the very start of the grid, the one under it. The cursor keeps its column and takes the new pitch. With no such note, or beyond G3 or E5, nothing changes | That it's the note which Backspace would take back, and that it's one step for Undo |
+| The rule for Black keys gives every note of both tunes a row. It only changes the choice from Off, and only if a tune has a black key | That the rule is applied whenever a tune reaches a grid, when it gives Flats, and that the rows are drawn and remembered |
+| A black key counts as halfway between its neighbors. From one white key to another, a fifth is four white keys | That tunes on white keys have the changes, order and roughness that they had before there were black keys. That's compared for every pair of the older songs, and 200 other pairs |
+| A drag leaves alone every note but the one that's held and those that it lands on. A click on a note erases just that note | Which cell and note are under the pointer, and where a drag puts its note and how long it makes it |
 
 The rest is **only tested:**
 
@@ -84,7 +86,7 @@ The rest is **only tested:**
 - The × that leaves a change out can be reached by Tab, and Space plays after it. It's at least 44 pixels each way at 390 wide, and takes no room from the row's words at 1280.
 - The sound has the right pitches (all 22), lengths and rests, doesn't clip, stops at Pause, and takes up a paused note at Play. test/sound.mjs records the built page in Chromium, and writes down the notes from the samples. No test can say whether the voice is pleasant.
 
-That a stage or a dragged row is within the list is **checked at run time,** wherever it isn't proved.
+That a stage or a row is within the list is **checked at run time,** wherever it isn't proved.
 
 ## The code
 
