@@ -42,3 +42,44 @@ I saw each of these, and each looks deliberate or is allowed. The four Limits in
 6. **Should Hear it once start again when its tune changes?** On a fresh page, leave out change 1, press Hear the frog tune, and press Undo during the lap. The rest of the lap is the tadpole's. Choosing a song during such a lap mixes two tunes too.
 7. **Should an erased note stop sounding while lingering?** Open `?tadpole=C4:32&frog=D4:32`, press Linger and Play, and clear the tadpole. The empty pool sings C4 for another 5 seconds.
 8. **Should a × work while a row is lifted?** On a phone, tap change 3's handle and then change 5's ×. Change 3 moves to fifth place, and nothing is left out.
+
+## 2027-01-08, at 1418421
+
+This second review looked where the one above didn't. I found two more small bugs, both in reordering by hand. Neither breaks the spec's rules about stages or loses a tune, and one Undo takes back a wrong drop. The code hasn't changed, so the two bugs above are still open.
+
+### What I tried
+
+I read the rules, the state, the sound and the views, and drove the built page in Chromium.
+
+- Moving rows by mouse, finger and keys: during play, past a change that makes room, and with Undo pressed while a row is held.
+- The shortcuts from a song's menu, a slider and the Keys dialog, Enter held on a ×, and a note dragged off its grid.
+- 720 random steps among three tabs at once, with links, reloads, songs, Keep, the shelf, Undo and Redo. No tune was lost that README.md says is kept, and no tab fell behind.
+- Smooth against every possible order, for 300 random pairs with two to six changes. It found the least each time.
+- Lingering at 300 bpm for over two minutes, on tunes with 64 changes. Each note came within 4 ms of its time after the last, and memory stayed near 4 MB. Writing while lingering, also with the processor slowed.
+- Six window sizes, with a phone on its side, and high contrast. I didn't listen by ear, or try another browser or a real screen reader.
+
+### Bugs
+
+**1. During play, the list scrolls away under a row that's being dragged, and the row lands in the wrong place.**
+
+- *Input:* In a window of 1280 by 800, choose Korobeiniki for the frog, press Play, and scroll the list to its end. Drag change 23, "Add E5 for 1 beat", up to 21st place. Hold it still until the next lap begins, and let go.
+- *Right answer:* It becomes change 21, as it does when the music is paused. That's where the listener put it, and the pointer hasn't moved since.
+- *What it did:* As the lap began, the list jumped to its top with the row still held, and the row became change 9. At the opening tempo a lap begins every 5⅓ seconds, so an ordinary drag can meet one. With the opening tunes, change 12 held at 10th place was dropped at 8th.
+- *With a ×:* The same jump happens under a pointer that's about to click. With Korobeiniki, rest it on the × of change 20, and click just after the lap begins. Change 8 was left out, which took another change with it.
+
+**2. The page says that a change can't come any sooner when it can, and tells a screen reader that it has moved when it hasn't.**
+
+- *Input:* On a fresh page, drag change 9, "Add D4 for 1 beat", up one place. Then drag it to second place, and then to first.
+- *Right answer:* The page says that it can't come sooner only when that's so, which is once it's second. What's announced is the place where the row really is.
+- *What it did:* The first drag moved nothing, and said "That change can't come any sooner". The second moved it six places sooner, to third, and said so again. The third moved it to second. Someone who believes the first message gives up on an order that's allowed. Dragging change 8 down gets "can't come any later" in the same way.
+- *For a screen reader:* The first drop is announced as "Dropped Add D4 for 1 beat, bar 2, beat 4, 8 of 12 in Changes", though it's still ninth. The keys do the same. The other two are announced as "2 of 12" and "1 of 12", when it's third and second.
+
+### For the owner to decide
+
+I saw each of these, and an owner could fairly accept each.
+
+1. **Should a lingering lap keep its beat on a slow device?** From Frère Jacques to Korobeiniki, press Linger and Play, and write on the frog's grid twice a second. At this machine's speed, the pulses stay 667 ms apart. With the processor slowed four times, they come 740 to 915 ms apart, and are steady again without the writing. README.md says that the lap keeps its beat.
+2. **Should Linger hold a lap that Hear it once began?** Press Hear the tadpole tune, and then Linger. The caption says "Lingering before…", but the music stops at the end of that lap.
+3. **Should P play straight after a song is chosen?** Choose Korobeiniki for the frog, and press P. The menu still has the focus, so it opens at Puddle Hop and nothing plays. Pressing Space next makes Puddle Hop the frog.
+4. **Should the grid stay still when Earlier tunes first appears?** At 390 by 800, press Shuffle and then open `?tadpole=C4:2+D4:2&frog=E4:2`. Scroll until the tadpole's grid is just in view, and tap E4. The shelf grows and pushes the grid down 48 pixels, so a second tap at the same height writes G4.
+5. **Should the page suit high contrast with a light background?** There the rows' handles and the grids' labels C4 and C5 are almost white on white.
