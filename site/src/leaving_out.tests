@@ -3,20 +3,12 @@ import test_tabs { BrowserTab, css, open_blank_tab, open_tab, wait }
 import ./sound/speaker { Speaker }
 import ./visits {
   SilentSpeaker, caption, choose_song, grid_named, heard, listed, open_pond, open_small_pond,
-  outlook, play_slowly, pool_notes, tunes,
+  outlook, play_slowly, pool_notes, rows, tunes,
 }
 
 with test_tabs, Speaker = SilentSpeaker {}
 
 fn leave_out(tab: BrowserTab, number: Int) { tab.click("Leave out change {number}") }
-
-// Each change with its place, as in "Remove E5 at bar 1, beat 3".
-fn rows(tab: BrowserTab) -> List<Text> {
-  var found = listed(tab)
-  for at, place in tab.texts(css("li .what small")) { found[at].add(" at {place}") }
-
-  found
-}
 
 fn frog_song(tab: BrowserTab) -> Text {
   tab.texts(css("[aria-label='Song for the frog']")).join("")

@@ -3,16 +3,12 @@ import test_tabs { BrowserTab, css, open_tab, wait }
 import ./rules/notation { pitch_name }
 import ./sound/speaker { Speaker }
 import ./visits {
-  SilentSpeaker, caption, heard, listed, open_pond, open_small_pond, play_slowly, pool_notes, tones,
+  SilentSpeaker, caption, handle, heard, listed, open_pond, open_small_pond, play_slowly, pool_notes, tones,
 }
 
 with test_tabs, Speaker = SilentSpeaker {}
 
 fn verbs(tab: BrowserTab) -> Text { listed(tab).map(text => "{text.cut(' ').0}").join(" ") }
-
-fn handle(row: Int) -> Text {
-  css(".stages li:nth-child({row}) button:not(.stage, .leave-out)")
-}
 
 fn move_by_keys(tab: BrowserTab, row: Int, keys: [Str]) {
   tab.press_in(handle(row), "space")

@@ -23,6 +23,18 @@ pub fn outlook(tab: BrowserTab) -> Text { tab.texts(css(".outlook")).join("") }
 
 pub fn listed(tab: BrowserTab) -> List<Text> { tab.texts(css("li .what span")) }
 
+// Each change with its place, as in "Remove E5 at bar 1, beat 3".
+pub fn rows(tab: BrowserTab) -> List<Text> {
+  var found = listed(tab)
+  for at, place in tab.texts(css("li .what small")) { found[at].add(" at {place}") }
+
+  found
+}
+
+pub fn handle(row: Int) -> Text {
+  css(".stages li:nth-child({row}) button:not(.stage, .leave-out)")
+}
+
 // It makes no sound, but the test's record of its calls shows what would have been heard.
 pub data SilentSpeaker {}
 
@@ -82,8 +94,8 @@ pub table rows_for(choice: Str) -> Str {
 
 // Points at the left part of a cell in the grid with this label. The step may have a fraction.
 pub fn point_at_cell(tab: BrowserTab, grid: Str, step: F64, pitch: Str) {
-  rows = rows_for(black_keys(tab)).words().list()
-  row = rows.find(pitch) else panic("that isn't a pitch")
+  pitches = rows_for(black_keys(tab)).words().list()
+  row = pitches.find(pitch) else panic("that isn't a pitch")
   tab.point_at(grid_named(grid), 27.0 + step * 15.0, 9.0 + F64(row) * 19.0)
 }
 
