@@ -1,7 +1,7 @@
 // Page tests of how the list scrolls to follow the stage.
 import test_tabs { BrowserTab, css, open_tab, wait }
 import ./sound/speaker { Speaker }
-import ./visits { SilentSpeaker, caption, choose_song, handle, rows }
+import ./visits { SilentSpeaker, caption, choose_song, handle, open_pond, play_slowly, rows }
 
 with test_tabs, Speaker = SilentSpeaker {}
 
@@ -55,4 +55,75 @@ test "a click just after a lap begins leaves out the change that the mouse was r
   tab.pointer_down()
   tab.pointer_up()
   expect rows(tab) == before[..19] + before[20..] and tab.count(css(".toast")) == 0
+}
+
+// There are 32 changes, and a lap takes four seconds.
+fn play_long_list() -> BrowserTab {
+  tab = open_pond("G3:1 ".repeat(16), "E5:1 ".repeat(16))
+  play_slowly(tab)
+  scroll_to_end(tab)
+  tab.hover("Linger")
+  tab
+}
+
+type Hold =
+  | mouse_resting
+  | mouse_resting_after_tap
+  | mouse_dragged_off_list
+  | handle_clicked
+  | handle_tapped
+  | finger_on_handle
+  | finger_on_row
+  | finger_on_cross
+  | keys
+
+fn take_hold(tab: BrowserTab, hold: Hold) {
+  match hold {
+    :mouse_resting => tab.hover(handle(28))
+    :mouse_resting_after_tap => {
+      tab.hover(handle(28))
+      for _ in 0..2 { tab.tap(handle(27)) }
+    }
+    :mouse_dragged_off_list => {
+      tab.hover(handle(28))
+      tab.pointer_down()
+      tab.point_at(css(".stages"), -200.0, 300.0)
+    }
+    :handle_clicked => {
+      tab.click(handle(28))
+      tab.hover("Linger")
+    }
+    :handle_tapped => tab.tap(handle(28))
+    :finger_on_handle => tab.finger_down(handle(28), 10.0, 10.0)
+    :finger_on_row => tab.finger_down(css("li:nth-child(28) .stage"), 10.0, 10.0)
+    :finger_on_cross => tab.finger_down("Leave out change 28", 10.0, 10.0)
+    :keys => tab.press_in(handle(28), "space")
+  }
+}
+
+fn let_go(tab: BrowserTab, hold: Hold) {
+  match hold {
+    :mouse_resting | :mouse_resting_after_tap => tab.hover("Linger")
+    :mouse_dragged_off_list => tab.pointer_up()
+    :handle_clicked | :keys => tab.press("escape")
+    :handle_tapped => tab.tap(handle(28))
+    :finger_on_handle | :finger_on_row | :finger_on_cross => tab.cancel_touch()
+  }
+}
+
+// A lingering lap brings no new stage, so the list has to remember that it's behind.
+test "however the list is held, it stays still, and follows again by the next lap" {
+  set_time_limit(120s)
+  (hold, lingers) = (each(Hold.all), each(false, true))
+  tab = play_long_list()
+  take_hold(tab, hold)
+  top = tab.bounding_box(css(".first-stage"))
+  wait(4s)
+  expect caption(tab).ends_with("stage 1 of 32") and tab.bounding_box(css(".first-stage")) == top
+
+  let_go(tab, hold)
+  if lingers { tab.press("l") }
+  wait(4s)
+  expect caption(tab).ends_with("stage {if lingers { 1 } else { 2 }} of 32")
+  expect shows_current_stage(tab)
 }
