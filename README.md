@@ -17,6 +17,7 @@ It's written in Stet, whose pages are experimental. This one has only been tried
 - **Type `#` or `+`** to raise the note that Backspace would take back by a semitone, and `-` to lower it. A letter writes the nearest white key of that name, or the lower of two that are as near.
 - **Linger** repeats the stage that you're at. The slider and the list go to any other. If you write or reorder while it plays, a note that lands under the swimmer partway through isn't sung, or shown as sounding, until the next lap.
 - **Reorder the changes** by dragging them, or with Smooth, Start to end and Shuffle. If one change makes room for another, it stays ahead of it. A reordering leaves the pool at the stage that it has reached, and so do its Undo and Redo. If that stage's tune changes, its lap starts again, whether it's playing or paused. A lingering lap that's playing keeps its beat.
+- **The list scrolls to follow the stage,** except while a row is held, or the mouse or a finger is on the list. If the stage moves on meanwhile, the list catches up when a lap next ends, even a lingering one.
 - **Leave a change out** with the × on its row. That edits the frog: a note that was to be shifted or removed stays as the tadpole has it, and one that was to be added leaves a rest. The changes that are left keep their order, unless the notes now match another way, and then they're smoothed afresh. The pool stays at its stage, whose number drops by one if that change had been made, or goes to the last if the list is now too short. Undo, saving and the lap treat it as they do writing on the frog's grid.
 - **Keep as the new tadpole** starts from the current stage. The changes that are left keep their order, unless its notes now match the frog's another way, and then they're smoothed afresh. It also saves that creature under the pool, to use as either tune later.
 - **Copy link** shares both tunes and the order. The browser remembers them too. Opening a link saves nothing. Once you change its tunes they become yours, and the ones that you had before wait under the pool as **Earlier tunes**.
@@ -79,6 +80,7 @@ The rest is **only tested:**
 - Nothing that's done with a link loses your own tunes or their order.
 - Keep, a song, a kept creature and Bring them back never lose a tune that's on a grid, even after a reload.
 - Unless you're lingering, reordering never makes a lap that's part of one tune and part of another.
+- The list stays still under the mouse, and under a row that's held by mouse, finger or keys. It follows again by the next lap.
 - A note that the pool shows as sounding has been sent to the speaker, even after a pause inside it.
 - Each button, key and gesture hands the right tune, note or stage to the proved code.
 - Each note is sent to the speaker on time and for its length, and never before the speaker has been woken.

@@ -127,3 +127,36 @@ test "however the list is held, it stays still, and follows again by the next la
   expect caption(tab).ends_with("stage {if lingers { 1 } else { 2 }} of 32")
   expect shows_current_stage(tab)
 }
+
+test "a list that's behind still catches up after a change is left out" {
+  set_time_limit(120s)
+  tab = play_long_list()
+  tab.hover("Leave out change 28")
+  wait(4s)
+  tab.press("l")
+  tab.click("Leave out change 28")
+  tab.hover("Linger")
+  expect not shows_current_stage(tab)
+  wait(4s)
+  expect caption(tab).contains("stage 1 of") and shows_current_stage(tab)
+}
+
+test "a lingering lap leaves the list where it was scrolled by hand" {
+  set_time_limit(120s)
+  tab = play_long_list()
+  tab.click("Linger")
+  wait(8s)
+  expect not shows_current_stage(tab)
+}
+
+test "a row that's dragged to the list's edge still scrolls it" {
+  set_time_limit(120s)
+  tab = play_long_list()
+  tab.set_frame_rate(20)
+  tab.hover(handle(28))
+  tab.pointer_down()
+  top = tab.bounding_box(css(".first-stage"))
+  tab.point_at(css(".stages"), 15.0, 5.0)
+  wait(1s)
+  expect tab.bounding_box(css(".first-stage")).y > top.y + 100.0
+}

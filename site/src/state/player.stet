@@ -13,6 +13,7 @@ pub var beats_a_minute = 180
 // The step of the lap that's being played, or that play will go on from.
 pub var step = 0
 var step_began = 0.0
+pub var laps_played = 0
 
 // The note that's being sung. One that an edit puts under the swimmer waits for the next lap.
 var sung: Note? = none
@@ -130,6 +131,7 @@ fn sound_step(takes_up_note: Bool = false) {
 
 fn finish_lap() {
   @step = 0
+  @laps_played += 1
   if @is_lingering and not @is_single_lap { return }
   if pond.is_at_last_stage or @is_single_lap {
     @is_playing = false

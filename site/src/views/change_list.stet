@@ -1,7 +1,7 @@
 // The list of changes, in which each row leads to the stage that its change makes.
 import icons { Icon }
 import page
-import extra/sortable { Sortable }
+import extra/sortable
 import widgets/toasts
 import ../rules/change { Change }
 import ../rules/words
@@ -26,23 +26,45 @@ fn drop(move: sortable.Move<Change>) {
 }
 
 pub view ChangeList() {
-  var followed_stage: Int? = none
+  var known_stage: Int? = none
+
+  // Whether the stage moved on while the list had to stay still.
+  var is_behind = false
+
+  // The mouse, and any fingers, that are on the list. `:hover` would stay true after a tap.
+  var pointers = Set<Int>()
 
   live changes = pond.growth.changes
+  live board = sortable.board([@changes], change => change, label, on.move: drop(value))
+  live is_in_use = not @pointers.is_empty() or @board.holding is not none
 
   // The stage may get a new number, but the list stays where it is, under the pointer.
   fn leave_out(at: Int) {
     pond.leave_out(at)
-    @followed_stage = pond.stage
+    @known_stage = pond.stage
+  }
+
+  task follow_new_stage {
+    restart on pond.stage
+
+    if @known_stage != pond.stage { scroll_to_stage() }
+    @known_stage = pond.stage
+  }
+
+  // This waits for a lap to end, since a list that moved as it was let go could misdirect a tap.
+  task catch_up {
+    restart on player.laps_played
+
+    if @is_behind { scroll_to_stage() }
   }
 
   // Only the list is scrolled, so that the page doesn't jump while someone is reading or writing.
-  task keep_stage_in_view {
-    restart on pond.stage
+  action scroll_to_stage() {
+    restart if running
 
-    if @followed_stage == pond.stage { return }
-    @followed_stage = pond.stage
     await next_draw()
+    @is_behind = @is_in_use
+    if @is_in_use { return }
     frame = page.rect("#stages") else return
     first = page.rect(".first-stage") else return
     row = page.rect("[aria-current=step]") else return
@@ -66,15 +88,14 @@ pub view ChangeList() {
       <button class="small" on.click={pond.order_by_time()}>"Start to end"</button>
       <button class="small" on.click={pond.shuffle()}>"Shuffle"</button>
     </fieldset>
-    <div id="stages" class="stages">
+    <div
+      id="stages"
+      class="stages"
+      on.pointerenter={_ = @pointers.add(event.id)}
+      on.pointerleave={_ = @pointers.swap_remove(event.id)}
+    >
       <div class="first-stage"><StageButton stage={0}/></div>
-      <Sortable
-        items={@changes}
-        id={change => change}
-        name={label}
-        label="Changes"
-        on.move={drop(value)}
-      >
+      <sortable.Column board={@board} index={0} label="Changes">
         view row(change) {
           if @changes.find(change) is some(at) {
             <StageButton stage={at + 1}/>
@@ -89,7 +110,7 @@ pub view ChangeList() {
             </button>
           }
         }
-      </Sortable>
+      </sortable.Column>
     </div>
     <p class="hint">
       if @changes.is_empty() {
