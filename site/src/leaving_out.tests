@@ -2,8 +2,8 @@
 import test_tabs { BrowserTab, css, open_blank_tab, open_tab, wait }
 import ./sound/speaker { Speaker }
 import ./visits {
-  SilentSpeaker, caption, choose_song, grid_named, heard, listed, open_pond, open_small_pond,
-  outlook, play_slowly, pool_notes, rows, tunes,
+  SilentSpeaker, caption, choose_song, grid_named, heard, listed, messages, open_pond,
+  open_small_pond, outlook, play_slowly, pool_notes, rows, tunes,
 }
 
 with test_tabs, Speaker = SilentSpeaker {}
@@ -116,6 +116,43 @@ test "a change that made room takes the one that needed it along, and the rest k
   expect rows(tab) == before
   tab.click("Redo")
   expect rows(tab) == after
+}
+
+test "the page says how many other notes were erased, and Space still plays" {
+  tab = open_tab("/")
+  choose_song(tab, "tadpole", "London Bridge")
+  choose_song(tab, "frog", "Für Elise")
+  expect listed(tab)[14] == "Remove G4"
+  leave_out(tab, 15)
+  expect listed(tab).size == 16 and messages(tab) == ["That also erased 3 notes of the frog."]
+  tab.press("space")
+  expect tab.is_visible("Pause")
+}
+
+test "one message tells of both the erased notes and the shortened ones" {
+  tab = open_tab("/?tadpole=C4:8&frog=E5:2+D5:2+-:2+E5:4")
+  expect listed(tab)[0] == "Remove C4"
+  leave_out(tab, 1)
+  expect messages(tab)
+    == ["That also erased 2 notes of the frog. That also shortened 1 note of the frog."]
+}
+
+test "the page says when the order is lost" {
+  tab = open_tab("/?tadpole=E5:2+-:2+C4:2+-:10+G4:2+A4:2&frog=-:4+E5:4+-:8+A4:2+B4:2")
+  tab.click("Start to end")
+  expect listed(tab)[0] == "Remove C4"
+  leave_out(tab, 1)
+  expect listed(tab).size == 4
+  expect messages(tab)
+    == ["That also shortened 1 note of the frog. The other changes were smoothed afresh."]
+}
+
+test "a tie that's matched the other way loses the order, though no note is altered" {
+  tab = open_tab("/?tadpole=-:8+C4:2+-:2+C4:2+-:2+G4:2+A4:2&frog=E5:2+-:8+C4:2+-:4+A4:2+B4:2")
+  tab.click("Start to end")
+  expect listed(tab)[0] == "Add E5 for 1 beat"
+  leave_out(tab, 1)
+  expect messages(tab) == ["The other changes were smoothed afresh."]
 }
 
 test "if the list gets too short for the stage, the pool goes to the last" {

@@ -31,6 +31,9 @@ pub fn rows(tab: BrowserTab) -> List<Text> {
   found
 }
 
+// The toasts that are showing, oldest first.
+pub fn messages(tab: BrowserTab) -> List<Text> { tab.texts(css("[aria-live] .toast span")) }
+
 pub fn handle(row: Int) -> Text {
   css(".stages li:nth-child({row}) button:not(.stage, .leave-out)")
 }
