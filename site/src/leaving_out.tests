@@ -1,5 +1,12 @@
 // Page tests of leaving a change out.
+import json
+import random
 import test_tabs { BrowserTab, css, open_blank_tab, open_tab, wait }
+import ./rules/change { Change }
+import ./rules/growth { Growth }
+import ./rules/notation
+import ./rules/recipe { Recipe }
+import ./rules/samples { is_same_match, opening_of, random_tune }
 import ./sound/speaker { Speaker }
 import ./visits {
   SilentSpeaker, caption, choose_song, grid_named, heard, listed, messages, open_pond,
@@ -153,6 +160,56 @@ test "a tie that's matched the other way loses the order, though no note is alte
   expect listed(tab)[0] == "Add E5 for 1 beat"
   leave_out(tab, 1)
   expect messages(tab) == ["The other changes were smoothed afresh."]
+}
+
+fn saved_growth(tab: BrowserTab) -> Growth {
+  recipe = json.decode<Recipe>(tab.stored(:local, "pond") else panic("nothing is saved"))
+  recipe.grow() else panic("that isn't a growth")
+}
+
+// What the page has to say, found by comparing what was there before and after.
+fn news_of(before: Growth, after: Growth, left_out: Change) -> List<Text> {
+  lost = before.frog.notes().filter(note => not after.frog.has(note) and note != left_out.given())
+  parts = after.frog.notes().filter(note => note != left_out.taken())
+  shortened = lost.count(note => parts.any(part => part.overlaps(note)))
+  var sentences = List<Text>()
+  for (verb, count) in [("erased", lost.size - shortened), ("shortened", shortened)] {
+    if count == 1 { sentences.push("That also {verb} 1 note of the frog.") }
+    if count > 1 {
+      sentences.push("That also {verb} {count} notes of the frog.")
+    }
+  }
+
+  places = old_places(before, after)
+  if places.size < after.changes.size or places != places.sorted() {
+    sentences.push("The other changes were smoothed afresh.")
+  }
+
+  if sentences.is_empty() { [] } else { [sentences.join(" ")] }
+}
+
+// Where the changes that are left stood before. Any that are new have no place.
+fn old_places(before: Growth, after: Growth) -> List<Int> {
+  after.changes
+    .filter_map(later => before.changes.find_where(earlier => is_same_match(later, earlier)))
+    .map(place => Int(place))
+}
+
+test "whichever change is left out, the page says just what else was altered" {
+  set_time_limit(120s)
+  seed = each<u32>(1, 2, 3, 4, 5, 6, 7, 8)
+  scores = [seed, seed + 100].map(n => notation.write(opening_of(random_tune(n), 8)))
+  var dice = random.new(seed)
+  tab = open_pond(scores[0], scores[1])
+  tab.click("Swap")
+  while listed(tab).size > 1 {
+    tab.click("Shuffle")
+    before = saved_growth(tab)
+    at = dice.below(before.changes.size)
+    leave_out(tab, at + 1)
+    expect messages(tab) == news_of(before, saved_growth(tab), before.changes[at])
+    if tab.is_visible("Dismiss") { tab.click("Dismiss") }
+  }
 }
 
 test "if the list gets too short for the stage, the pool goes to the last" {

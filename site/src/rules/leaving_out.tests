@@ -1,7 +1,7 @@
 import random
 import ./growth { Growth }
 import ./notation
-import ./samples { opening_of, random_tune, tune_of }
+import ./samples { is_same_match, opening_of, random_tune, tune_of }
 import ./words
 
 fn from_start_to_end(tadpole: Str, frog: Str) -> Growth {
@@ -68,14 +68,6 @@ fn slow_frog(frog: Tune, change: Change) -> List<Note> {
   }
 
   notes.sorted_by(note => note.start)
-}
-
-// Whether the later change pairs the same notes as the earlier, though its new one may be shorter.
-fn is_same_match(later: Change, earlier: Change) -> Bool {
-  later.taken() == earlier.taken() and match (later.given(), earlier.given()) {
-    (some(part), some(whole)) => whole.start <= part.start and part.end() <= whole.end()
-    (part, whole) => part == whole
-  }
 }
 
 test "leaving out any change agrees with a slow model" (seed: u32, other_seed: u32) {

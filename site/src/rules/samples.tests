@@ -1,5 +1,6 @@
-// Ways for tests to make tunes.
+// Ways for tests to make tunes, and to compare changes.
 import random
+import ./change { Change }
 import ./notation
 import ./note { Note, Pitch, pitch_count }
 import ./tune { Tune }
@@ -29,4 +30,12 @@ pub fn random_tune(seed: u32) -> Tune {
 pub fn opening_of(tune: Tune, note_count: Int) -> Tune {
   notes = tune.notes()
   Tune.from_notes(notes[..min(notes.size, note_count)]) else panic("part of a tune is a tune")
+}
+
+// Whether the later change pairs the same notes as the earlier, though its new one may be shorter.
+pub fn is_same_match(later: Change, earlier: Change) -> Bool {
+  later.taken() == earlier.taken() and match (later.given(), earlier.given()) {
+    (some(part), some(whole)) => whole.start <= part.start and part.end() <= whole.end()
+    (part, whole) => part == whole
+  }
 }
