@@ -29,6 +29,8 @@ A link may spell a black key as `C#4` or `Db4`, and Copy link uses the names tha
 
 If a change that's left out was making room for others, the note that stays is written over their notes, and cuts them back as it would on the grid. A change whose note is only cut short keeps its place in the list, and one that has nothing left to do goes. A shift whose new note is wholly covered has lost its match, so the list is smoothed.
 
+When a × does more than leave its change out, one message says so, and a screen reader hears it too. It has whichever of these apply, in this order: "That also erased 3 notes of the frog.", "That also shortened 1 note of the frog." and "The other changes were smoothed afresh." The change's own note isn't counted.
+
 Roughness and nearness are counted in white keys, with a black key halfway between its neighbors, so the roughness may end in ½. The pool draws a semitone as wide as a white key when the tunes use both of its notes, so that the shift shows.
 
 Apart from Keep and leaving a change out, changing a tune works out the changes and their order afresh, and Undo takes that back. Space plays and pauses unless a control has the focus. Press `?` for the other keys.

@@ -3,7 +3,8 @@ import test_tabs { BrowserTab, css, open_tab, wait }
 import ./rules/notation { pitch_name }
 import ./sound/speaker { Speaker }
 import ./visits {
-  SilentSpeaker, caption, handle, heard, listed, open_pond, open_small_pond, play_slowly, pool_notes, tones,
+  SilentSpeaker, caption, handle, heard, listed, open_pond, open_small_pond, play_slowly,
+  pool_notes, tones,
 }
 
 with test_tabs, Speaker = SilentSpeaker {}

@@ -153,7 +153,7 @@ pub fn Growth.without(self, at: Int) -> Growth {
   regrown.in_order_or_smoothed(changes_left(others, left_out, regrown.changes))
 }
 
-fn Growth.changes_but(self, at: Int) -> List<Change> {
+pub fn Growth.changes_but(self, at: Int) -> List<Change> {
   require 0 <= at < @changes.size
   claim result == @changes[..at] + @changes[at + 1..]
   claim are_safe_and_apart(result)

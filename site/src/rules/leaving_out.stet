@@ -49,6 +49,7 @@ pub spec fn is_never_made(change: Change, stage: Tune) -> Bool {
 pub fn changes_left(others: [Change], left_out: Change, needed: [Change]) -> List<Change> {
   claim result
     == others.filter_map(other => cut_back(other, left_out)).filter(cut => needed.has(cut))
+  claim keep_their_order(result, others)
   claim if are_safe_and_apart(others) { are_in_safe_order(result) }
   claim if every other in others { needed.has(other) and not other.waits_for(left_out) } {
     result == others
@@ -56,6 +57,7 @@ pub fn changes_left(others: [Change], left_out: Change, needed: [Change]) -> Lis
 
   var left = List<Change>()
   for done, other in others {
+    invariant keep_their_order(left, others[..done])
     invariant if are_safe_and_apart(others) {
       are_in_safe_order(left) and every cut in left {
         every later in done..others.size { is_clear_of(cut, others[later]) }
@@ -66,6 +68,46 @@ pub fn changes_left(others: [Change], left_out: Change, needed: [Change]) -> Lis
   }
 
   left
+}
+
+// It doesn't matter what order the needed changes come in.
+pub proof fn same_are_left(
+  others: [Change],
+  left_out: Change,
+  needed: [Change],
+  reordered: [Change],
+) {
+  require every change: Change { needed.has(change) == reordered.has(change) }
+  claim changes_left(others, left_out, needed) == changes_left(others, left_out, reordered)
+
+  filter_same(
+    others.filter_map(other => cut_back(other, left_out)),
+    cut => needed.has(cut),
+    cut => reordered.has(cut),
+  )
+}
+
+// The later change is the earlier one, though its new note may have been cut short.
+pub spec fn stems_from(later: Change, earlier: Change) -> Bool {
+  later.taken() == earlier.taken() and match (later.given(), earlier.given()) {
+    (some(part), some(whole)) => is_part_of(part, whole)
+    (part, whole) => part == whole
+  }
+}
+
+// None of the changes that are left is new, and none has got ahead of another.
+pub spec fn keep_their_order(left: [Change], before: [Change]) -> Bool {
+  every at, change in left {
+    any was_at, was in before {
+      stems_from(change, was) and all_stem_from(left[..at], before[..was_at])
+    }
+  }
+}
+
+pub spec fn all_stem_from(later: [Change], earlier: [Change]) -> Bool {
+  every change in later {
+    any was in earlier { stems_from(change, was) }
+  }
 }
 
 // An order like this stays safe however its new notes are cut back.
@@ -88,12 +130,7 @@ fn cut_back(change: Change, left_out: Change) -> Change? {
       and left_out.taken() is some(stays)
       and stays.start <= note.start
       and note.end() <= stays.end())
-  claim if result is some(cut) {
-    cut.taken() == change.taken() and match (cut.given(), change.given()) {
-      (some(part), some(whole)) => is_part_of(part, whole)
-      (part, whole) => part == whole
-    }
-  }
+  claim if result is some(cut) { stems_from(cut, change) }
 
   stays = left_out.taken() else return change
   match change {

@@ -2,6 +2,7 @@
 import ./change { Change }
 import ./notation { Spelling, pitch_name }
 import ./note { Note, steps_per_bar, steps_per_beat }
+import ./omission { Omission }
 import ./tune { Tune }
 
 pub fn beats(steps: Int) -> Text {
@@ -46,6 +47,19 @@ fn differences(from: Note, to: Note, spelling: Spelling) -> List<Text> {
   if to.length > from.length { parts.push("{beats(to.length - from.length)} longer") }
   if to.length < from.length { parts.push("{beats(from.length - to.length)} shorter") }
   parts
+}
+
+// Returns none if leaving the change out did nothing else.
+pub fn side_effects(omission: Omission) -> Text? {
+  var sentences = List<Text>()
+  for (verb, count) in [("erased", omission.erased), ("shortened", omission.shortened)] {
+    if count > 0 {
+      sentences.push("That also {verb} {count.with_noun("note", "notes")} of the frog.")
+    }
+  }
+
+  if omission.is_smoothed { sentences.push("The other changes were smoothed afresh.") }
+  if sentences.is_empty() { none } else { sentences.join(" ") }
 }
 
 pub fn creature(maturity: F64) -> Text {

@@ -6,10 +6,12 @@ import extra/undo
 import widgets/toasts
 import ../rules/growth { Growth }
 import ../rules/notation { Spelling }
+import ../rules/omission
 import ../rules/recipe { Recipe }
 import ../rules/replacing { loses_a_tune }
 import ../rules/songbook { Song }
 import ../rules/tune { Tune }
+import ../rules/words
 import ./black_keys
 import ./earlier
 import ./jar
@@ -60,9 +62,10 @@ pub fn replace_tune(role: Role, chosen: Tune, spelling: Spelling = :sharps) {
 
 // This is an edit of the frog too, but one that keeps the order and the pool's place in it.
 pub fn leave_out(at: Int) {
-  regrown = @growth.without(at)
+  outcome = omission.leave_out(@growth, at)
   still_made = if at < @stage { @stage - 1 } else { @stage }
-  commit(Pond { growth: regrown, stage: min(still_made, regrown.last_stage()) })
+  commit(Pond { growth: outcome.growth, stage: min(still_made, outcome.growth.last_stage()) })
+  if words.side_effects(outcome) is some(news) { toasts.show(news) }
 }
 
 pub fn swap_tunes() { commit(with_tunes(@growth.frog, @growth.tadpole)) }
