@@ -63,6 +63,23 @@ test "the change that made the current stage counts as made, and the next doesn'
   expect caption(tab).ends_with("stage {stage} of 2") and pool_notes(tab) == notes
 }
 
+test "the pool makes no change that it hadn't reached, when a × takes several that it had" {
+  tab = open_tab("/")
+  tab.type("Stage", "9")
+  leave_out(tab, 8)
+  expect caption(tab).ends_with("stage 7 of 10")
+  expect pool_notes(tab) == "E4 E4 F4 G4 G4 F4 G4 F4 F4 E4 E4 D4 C4 C4"
+  expect messages(tab) == ["That also erased 1 note of the frog."]
+  tab.click("Undo")
+  expect caption(tab).ends_with("stage 9 of 12")
+
+  tab.type("Stage", "7")
+  leave_out(tab, 6)
+  expect caption(tab).ends_with("stage 5 of 10")
+  expect pool_notes(tab) == "E4 E4 F4 G4 G4 F4 G4 F4 F4 E4 E4 D4 D4 C4"
+  expect messages(tab)[1..] == ["That also shortened 1 note of the frog."]
+}
+
 test "a note that was to be added leaves a rest" {
   tab = open_tab("/")
   expect listed(tab)[8] == "Add D4 for 1 beat"
