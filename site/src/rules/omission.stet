@@ -1,7 +1,9 @@
 // What comes of leaving a change out, with all that the listener has to be told.
 import ./change { Change }
 import ./growth { Growth }
-import ./leaving_out { changes_left, is_in_frog_without, keep_their_order, same_are_left }
+import ./leaving_out {
+  all_stem_from, changes_left, is_in_frog_without, keep_their_order, same_are_left,
+}
 import ./note { Note }
 import ./tune { Tune }
 import ./writing { is_part_of, left_beside }
@@ -9,10 +11,10 @@ import ./writing { is_part_of, left_beside }
 part proofs/omission
 
 // The counts are of the frog's notes, apart from the change's own.
-pub data Omission { growth: Growth, erased: Int, shortened: Int, is_smoothed: Bool }
+pub data Omission { growth: Growth, stage: Int, erased: Int, shortened: Int, is_smoothed: Bool }
 
-pub fn leave_out(growth: Growth, at: Int) -> Omission {
-  require 0 <= at < growth.changes.size
+pub fn leave_out(growth: Growth, at: Int, stage: Int) -> Omission {
+  require 0 <= at < growth.changes.size and 0 <= stage <= growth.last_stage()
   claim result.growth == growth.without(at)
 
   // Every other note that's altered is counted, as shortened if the frog still has a part of it.
@@ -28,11 +30,19 @@ pub fn leave_out(growth: Growth, at: Int) -> Omission {
     keep_their_order(result.growth.changes, growth.changes)
   }
 
+  // While the order is kept, the pool makes no change that it hadn't reached, and takes back none.
+  claim 0 <= result.stage <= result.growth.last_stage()
+  claim if not result.is_smoothed {
+    all_stem_from(result.growth.changes[..result.stage], growth.changes[..stage])
+      and all_stem_from(result.growth.changes[result.stage..], growth.changes[stage..])
+  }
+
   claim never panics
   claim terminates
 
   (left_out, regrown) = (growth.changes[at], growth.without(at))
   (notes, others) = (growth.frog.notes(), growth.changes_but(at))
+  others_made = if at < stage { stage - 1 } else { stage }
   left = changes_left(others, left_out, regrown.changes)
   proof fates_are_true(growth.frog, left_out, regrown.frog)
   proof same_are_left(
@@ -44,6 +54,7 @@ pub fn leave_out(growth: Growth, at: Int) -> Omission {
   proof order_is_kept(left, others, growth.changes, at)
   Omission {
     growth: regrown,
+    stage: min(others_made, regrown.last_stage()),
     erased: notes.count(note => fate_of(note, left_out) == :erased),
     shortened: notes.count(note => fate_of(note, left_out) == :shortened),
     is_smoothed: left != regrown.changes,

@@ -62,9 +62,8 @@ pub fn replace_tune(role: Role, chosen: Tune, spelling: Spelling = :sharps) {
 
 // This is an edit of the frog too, but one that keeps the order and the pool's place in it.
 pub fn leave_out(at: Int) {
-  outcome = omission.leave_out(@growth, at)
-  still_made = if at < @stage { @stage - 1 } else { @stage }
-  commit(Pond { growth: outcome.growth, stage: min(still_made, outcome.growth.last_stage()) })
+  outcome = omission.leave_out(@growth, at, @stage)
+  commit(Pond { growth: outcome.growth, stage: outcome.stage })
   if words.side_effects(outcome) is some(news) { toasts.show(news) }
 }
 
