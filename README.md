@@ -18,7 +18,7 @@ It's written in Stet, whose pages are experimental. This one has only been tried
 - **Linger** repeats the stage that you're at. The slider and the list go to any other. If you write or reorder while it plays, a note that lands under the swimmer partway through isn't sung, or shown as sounding, until the next lap.
 - **Reorder the changes** by dragging them, or with Smooth, Start to end and Shuffle. If one change makes room for another, it stays ahead of it. A reordering leaves the pool at the stage that it has reached, and so do its Undo and Redo. If that stage's tune changes, its lap starts again, whether it's playing or paused. A lingering lap that's playing keeps its beat.
 - **The list scrolls to follow the stage,** except while a row is held, or the mouse or a finger is on the list. If the stage moves on meanwhile, the list catches up when a lap next ends, even a lingering one.
-- **Leave a change out** with the × on its row. That edits the frog: a note that was to be shifted or removed stays as the tadpole has it, and one that was to be added leaves a rest. The changes that are left keep their order, unless the notes now match another way, and then they're smoothed afresh. The pool stays at its stage, whose number drops by one if that change had been made, or goes to the last if the list is now too short. Undo, saving and the lap treat it as they do writing on the frog's grid.
+- **Leave a change out** with the × on its row. That edits the frog: a note that was to be shifted or removed stays as the tadpole has it, and one that was to be added leaves a rest. The changes that are left keep their order, unless the notes now match another way, and then they're smoothed afresh. If the order is kept, the pool's stage is the number of those changes that it had made, including any that were only cut short. If they're smoothed, its number drops by one if the change had been made, and it goes to the last stage if the list is now too short. Undo, saving and the lap treat it as they do writing on the frog's grid.
 - **Keep as the new tadpole** starts from the current stage. The changes that are left keep their order, unless its notes now match the frog's another way, and then they're smoothed afresh. It also saves that creature under the pool, to use as either tune later.
 - **Copy link** shares both tunes and the order. The browser remembers them too. Opening a link saves nothing. Once you change its tunes they become yours, and the ones that you had before wait under the pool as **Earlier tunes**.
 - **A tune that you replace is set aside.** If Keep, a song, a kept creature or Bring them back would replace a tune that's nowhere else, the old pair first goes under the pool as Earlier tunes, with its order. A tune is somewhere else if it's in the songbook, stays on either grid, is a kept creature, or is in some Earlier tunes, and an empty one needs no saving. If the browser won't store the pair, the page says so and replaces nothing. Clear, Swap and editing don't set aside the tunes that they change, and Undo leaves the shelf as it is.

@@ -77,7 +77,8 @@ test "the pool makes no change that it hadn't reached, when a × takes several t
   leave_out(tab, 6)
   expect caption(tab).ends_with("stage 5 of 10")
   expect pool_notes(tab) == "E4 E4 F4 G4 G4 F4 G4 F4 F4 E4 E4 D4 D4 C4"
-  expect messages(tab)[1..] == ["That also shortened 1 note of the frog."]
+  expect messages(tab)
+    == ["That also shortened 1 note of the frog.", "That also erased 1 note of the frog."]
 }
 
 test "a note that was to be added leaves a rest" {

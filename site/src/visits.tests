@@ -31,7 +31,7 @@ pub fn rows(tab: BrowserTab) -> List<Text> {
   found
 }
 
-// The toasts that are showing, oldest first.
+// The toasts that are showing, newest first.
 pub fn messages(tab: BrowserTab) -> List<Text> { tab.texts(css("[aria-live] .toast span")) }
 
 pub fn handle(row: Int) -> Text {

@@ -2,7 +2,8 @@
 import ./change { Change }
 import ./growth { Growth }
 import ./leaving_out {
-  all_stem_from, changes_left, is_in_frog_without, keep_their_order, same_are_left,
+  all_stem_from, changes_left, is_in_frog_without, keep_their_order, left_in_two_parts,
+  same_are_left,
 }
 import ./note { Note }
 import ./tune { Tune }
@@ -44,20 +45,20 @@ pub fn leave_out(growth: Growth, at: Int, stage: Int) -> Omission {
   (notes, others) = (growth.frog.notes(), growth.changes_but(at))
   others_made = if at < stage { stage - 1 } else { stage }
   left = changes_left(others, left_out, regrown.changes)
-  proof fates_are_true(growth.frog, left_out, regrown.frog)
-  proof same_are_left(
-    others,
-    left_out,
-    regrown.changes,
-    Growth(growth.tadpole, regrown.frog).changes,
-  )
+  left_made = changes_left(others[..others_made], left_out, regrown.changes)
+  is_smoothed = left != regrown.changes
+
+  spec matched = Growth(growth.tadpole, regrown.frog).changes
+  proof same_are_left(others, left_out, regrown.changes, matched)
   proof order_is_kept(left, others, growth.changes, at)
+  proof made_come_first(growth.changes, others, at, stage, regrown.changes)
+  proof fates_are_true(growth.frog, left_out, regrown.frog)
   Omission {
     growth: regrown,
-    stage: min(others_made, regrown.last_stage()),
+    stage: if is_smoothed { min(others_made, regrown.last_stage()) } else { left_made.size },
     erased: notes.count(note => fate_of(note, left_out) == :erased),
     shortened: notes.count(note => fate_of(note, left_out) == :shortened),
-    is_smoothed: left != regrown.changes,
+    is_smoothed,
   }
 }
 

@@ -18,3 +18,24 @@ proof fn order_is_kept(left: [Change], others: [Change], changes: [Change], at: 
   require keep_their_order(left, others)
   claim keep_their_order(left, changes)
 }
+
+// What's left of the changes that had been made comes first, and then what's left of the rest.
+proof fn made_come_first(
+  changes: [Change],
+  others: [Change],
+  at: Int,
+  stage: Int,
+  needed: [Change],
+) {
+  require 0 <= at < changes.size and others == changes[..at] + changes[at + 1..]
+  require 0 <= stage <= changes.size
+
+  spec others_made = if at < stage { stage - 1 } else { stage }
+  spec left = changes_left(others, changes[at], needed)
+  spec made = changes_left(others[..others_made], changes[at], needed).size
+  claim made <= left.size
+  claim all_stem_from(left[..made], changes[..stage])
+  claim all_stem_from(left[made..], changes[stage..])
+
+  left_in_two_parts(others, others_made, changes[at], needed)
+}
