@@ -131,6 +131,31 @@ test("a note that began at a slower tempo doesn't sound over the next", async ()
   assert.ok(level(samples, 440, 2.5, 3) < 0.001)
 })
 
+test("a long note ends with its lap when the tempo is raised", async () => {
+  const samples = await record(link("C4:8", "C4:16"), 4, async () => {
+    slide("Tempo", 60)
+    click("Hear the frog tune")
+    await wait(0.05)
+    slide("Tempo", 300)
+    await wait(2.05)
+    if (!control("Grow again")) throw new Error("The lap isn't over.")
+  })
+
+  // The first half beat takes half a second, and the other fifteen a tenth each.
+  assert.ok(level(samples, 261.63, 1.9, 2) > 0.05 && peak(samples, 2.5) < 0.005)
+})
+
+test("a long note lasts until the next when the tempo is lowered, and is struck once", async () => {
+  const samples = await record(link("C4:8", "D4:8"), 9, async () => {
+    click("Play")
+    await wait(0.05)
+    slide("Tempo", 60)
+  })
+
+  // The first half beat takes a sixth of a second, and the other seven three sixths each.
+  assert.equal(transcribe(samples, 180, 0, 48), "C4:22 D4:24 -:2")
+})
+
 test("after a stall the tune carries on, with no note lost or rushed", async () => {
   const tune = "C4:2 D4:1 E4:1 F4:2 G4:2"
   const samples = await record(link(tune, tune), 4, async () => {
