@@ -14,17 +14,20 @@ after(() => site.close())
 const link = (tadpole, frog) => `?${new URLSearchParams({ tadpole, frog })}`
 
 // The steps run in the tab, and use recorder.js. Its clock skips from one timer to the next.
-async function record(query, seconds, steps) {
+async function recordAndWatch(query, seconds, steps) {
   const tab = await site.visit(query, recorder)
   await tab.send("Emulation.setVirtualTimePolicy", { policy: "advance" })
   const bytes = Buffer.from(await tab.run(`record(${seconds}, ${sampleRate}, ${steps})`), "base64")
+  const shown = await tab.run("shownAsSounding")
   await tab.close()
 
   const samples = new Float32Array(new Uint8Array(bytes).buffer)
   assert.ok(0 <= firstSound(samples) && firstSound(samples) < 0.1, "the sound starts at once")
   assert.ok(peak(samples) < 1, "the sound doesn't clip")
-  return samples
+  return { samples, shown }
 }
+
+const record = async (...how) => (await recordAndWatch(...how)).samples
 
 // At this tempo a bar takes two seconds.
 function playSlowly() {
@@ -155,6 +158,37 @@ test("a long note lasts until the next when the tempo is lowered, and is struck 
   // The first half beat takes a sixth of a second, and the other seven three sixths each.
   assert.equal(transcribe(samples, 180, 0, 48), "C4:22 D4:24 -:2")
 })
+
+// The slider moves at random, from several times in a half beat to once in several notes.
+async function playAtRandomTempos(seed) {
+  const below = limit => (seed = (seed * 48271) % 2147483647) % limit
+  click("Hear the frog tune")
+  do {
+    await wait([0.02, 0.1, 0.3, 0.9][below(4)])
+    slide("Tempo", [60, 60, 100, 180, 300, 300][below(6)])
+  } while (control("Pause"))
+}
+
+for (const seed of [1, 2, 3, 4, 5, 6]) {
+  test(`however the tempo moves, a note is heard just while the pool shows it (${seed})`, async () => {
+    const tune = "C4:6 -:2 E4:1 -:2 G4:9 -:2 B4:2 -:2 D5:6"
+    const hertz = { C: 261.63, E: 329.63, G: 392, B: 493.88, D: 587.33 }
+    const steps = `() => (${playAtRandomTempos})(${seed})`
+    const { samples, shown } = await recordAndWatch(link("", tune), 18, steps)
+    assert.equal(shown.map(note => note.letter).join(""), "CEGBD")
+
+    const delay = firstSound(samples) - shown[0].from
+    for (const { letter, from, to } of shown) {
+      const levelAt = time => level(samples, hertz[letter], time + delay, time + delay + 0.04)
+      for (let time = from + 0.02; time < to - 0.07; time += 0.02) {
+        assert.ok(levelAt(time) > 0.05, `${letter} falls silent ${to - time} s early`)
+        if (time > from + 0.1) assert.ok(levelAt(time) < 1.3 * levelAt(time - 0.04), `${letter} swells`)
+      }
+
+      assert.ok(levelAt(to + 0.02) < 0.05, `${letter} goes on past its end`)
+    }
+  })
+}
 
 test("after a stall the tune carries on, with no note lost or rushed", async () => {
   const tune = "C4:2 D4:1 E4:1 F4:2 G4:2"

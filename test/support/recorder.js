@@ -20,6 +20,21 @@ function slide(label, value) {
   control(label).dispatchEvent(new Event("input", { bubbles: true }))
 }
 
+// Each note that the pool has shown as sounding, with its letter, and from when to when in seconds.
+const shownAsSounding = []
+
+function watchPool() {
+  const pool = document.querySelector(".pool")
+  let showing = null
+  new MutationObserver(() => {
+    const note = pool.querySelector(".sounding"), now = performance.now() / 1000
+    if (note === showing) return
+    if (showing) shownAsSounding.at(-1).to = now
+    if (note) shownAsSounding.push({ letter: note.textContent, from: now })
+    showing = note
+  }).observe(pool, { subtree: true, childList: true, attributeFilter: ["class"] })
+}
+
 // Takes the steps, and returns the first seconds of what the page played, as 32-bit samples in
 // base64. The browser's own Web Audio renders them afterward, so a busy machine can't change them.
 async function record(seconds, sampleRate, steps) {
@@ -33,6 +48,7 @@ async function record(seconds, sampleRate, steps) {
     async resume() { resumedAt ??= performance.now() }
   }
 
+  watchPool()
   await Promise.all([steps(), wait(seconds)])
   if (resumedAt === undefined) throw new Error("The page never started its sound.")
   const bytes = new Uint8Array((await context.startRendering()).getChannelData(0).buffer)
