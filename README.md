@@ -15,6 +15,7 @@ It's written in Stet, whose pages are experimental. This one has only been tried
 - **Write your own tunes** on the two grids, by drawing or by typing the letters A to G, or take them from the songbook. A tune has up to four bars in half beats, on the 22 keys from G3 to E5, in equal temperament with A4 at 440 Hz. A note that's written over others cuts them back. Clear puts that grid's cursor back on C4 at the first beat.
 - **Black keys** is Off, Sharps or Flats. The last two give both grids a row for each black key, and say how those are named everywhere. D♯4 and E♭4 are one pitch, so choosing changes no note, and isn't a step for Undo. Off can't be chosen while either tune has a black key, and moves a cursor on a black row to the white key below.
 - **Type `#` or `+`** to raise the note that Backspace would take back by a semitone, and `-` to lower it. A letter writes the nearest white key of that name, or the lower of two that are as near.
+- **Tempo** takes effect at the next half beat. A note that's being sung isn't struck again, and ends when the swimmer reaches its end.
 - **Linger** repeats the stage that you're at. The slider and the list go to any other. If you write or reorder while it plays, a note that lands under the swimmer partway through isn't sung, or shown as sounding, until the next lap.
 - **Reorder the changes** by dragging them, or with Smooth, Start to end and Shuffle. If one change makes room for another, it stays ahead of it. A reordering leaves the pool at the stage that it has reached, and so do its Undo and Redo. If that stage's tune changes, its lap starts again, whether it's playing or paused. A lingering lap that's playing keeps its beat.
 - **The list scrolls to follow the stage,** except while a row is held, or the mouse or a finger is on the list. If the stage moves on meanwhile, the list catches up when a lap next ends, even a lingering one.
@@ -85,6 +86,7 @@ The rest is **only tested:**
 - The list stays still under the mouse, and under a row that's held by mouse, finger or keys. It follows again by the next lap.
 - A note that the pool shows as sounding has been sent to the speaker, even after a pause inside it.
 - Each button, key and gesture hands the right tune, note or stage to the proved code.
+- However the tempo changes, a note is struck once, and ends when the swimmer reaches its end.
 - Each note is sent to the speaker on time and for its length, and never before the speaker has been woken.
 - At 390 and 1280 wide, the rows keep their height and a half-beat note holds its name. A semitone's shift moves a note in the pool by at least a quarter of its thickness.
 - The × that leaves a change out can be reached by Tab, and Space plays after it. It's at least 44 pixels each way at 390 wide, and takes no room from the row's words at 1280.

@@ -129,7 +129,7 @@ test("a note that began at a slower tempo doesn't sound over the next", async ()
     slide("Tempo", 300)
   })
 
-  // The A was sent to last four seconds, but the C now comes after 1.2.
+  // The A was first sent to last four seconds, but the C now comes after 1.2.
   assert.ok(level(samples, 440, 0.5, 1) > 0.05 && level(samples, 261.63, 2.5, 3) > 0.05)
   assert.ok(level(samples, 440, 2.5, 3) < 0.001)
 })

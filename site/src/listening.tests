@@ -104,6 +104,36 @@ test "the slowest and fastest tempos are kept, with a pulse on beats one and thr
     == [(0.0, true), (2.0, false), (4.0, true), (6.0, false)]
 }
 
+fn swimmer_degrees(tab: BrowserTab) -> F64 {
+  turn = tab.attribute(css(".swimmer"), "transform") else ""
+  turn.replace("rotate(", "").replace(")", "").to_float() else panic("there's no swimmer")
+}
+
+// The note takes half a second, and 45 degrees of the pool.
+test "the swimmer doesn't reach a note's end before the note does, when the tempo is raised" {
+  tab = open_pond("C4:1", "C4:1")
+  tab.type("Tempo", "60")
+  tab.click("Play")
+  tab.type("Tempo", "300")
+  wait(250ms)
+  expect shown_as_sounding(tab) == "C" and 20.0 < swimmer_degrees(tab) < 25.0
+  expect performance() == ["C4 at 0 for 0.5"] and Speaker.move_end.calls.is_empty()
+}
+
+// Two steps take a quarter of a second each, and the other six a tenth.
+test "a note that's erased while it's sung still follows the tempo" {
+  tab = open_pond("C4:8", "D4:8")
+  tab.click("Linger")
+  play_slowly(tab)
+  tab.click("Clear the tadpole tune")
+  wait(300ms)
+  tab.type("Tempo", "300")
+  wait(2s)
+  began = Speaker.sing.calls[0].args.time
+  expect Speaker.move_end.calls.map(call => (call.args.time - began).round_to(3)) == [1.1]
+  expect heard() == "C4"
+}
+
 test "each way to start the music wakes the speaker of a fresh page" {
   tab = open_small_pond()
   expect Speaker.wake.calls.is_empty()

@@ -44,6 +44,7 @@ pub data SilentSpeaker {}
 pub SilentSpeaker is Speaker {
   fn wake(self) {}
   fn sing(self, _tone: Tone, _time: F64) { expect_awake() }
+  fn move_end(self, _time: F64) { expect_awake() }
   fn pulse(self, _is_strong: Bool, _time: F64) { expect_awake() }
   fn hush(self) {}
 }

@@ -12,6 +12,9 @@ pub port Speaker {
   wake()
   sing(tone: Tone, time: F64)
 
+  // Ends the latest note at this time instead, sooner or later, without striking it again.
+  move_end(time: F64)
+
   // The soft thud that keeps the meter.
   pulse(is_strong: Bool, time: F64)
   hush()

@@ -4,33 +4,46 @@ import ./speaker { Tone, frequency }
 
 const release_seconds = 0.25
 
-pub fn sing(context: BaseAudioContext, tone: Tone, start: F64, output: AudioNode) {
-  hertz = frequency(tone.pitch)
-  end = start + tone.seconds
+// A note that has been begun, and whose end can still be moved.
+pub type Singing { release: GainNode, oscillators: List<OscillatorNode> }
 
-  // The note lets go a little early, so that two of the same pitch are heard as two.
+pub fn sing(context: BaseAudioContext, tone: Tone, start: F64, output: AudioNode) -> Singing {
+  hertz = frequency(tone.pitch)
+
   envelope = GainNode(context, gain: 0)
   envelope.gain.set_target_at_time(0.42, start, 0.004)
   envelope.gain.set_target_at_time(0.14 + 0.1 * tone.maturity, start + 0.03, 0.16)
-  envelope.gain.set_target_at_time(0, end - 0.05, 0.018)
-  envelope.connect(output)
+  release = turned_down(context, envelope, 1.0)
+  release.connect(output)
 
-  bubble = gliding(OscillatorNode(context, type: :triangle), hertz, start, end)
+  bubble = gliding(OscillatorNode(context, type: :triangle), hertz, start)
   turned_down(context, bubble, 1.0 - 0.45 * tone.maturity).connect(envelope)
 
-  reed = gliding(OscillatorNode(context, type: :sawtooth), hertz, start, end)
-  croak = croaked(context, reed, hertz, start, end)
+  reed = gliding(OscillatorNode(context, type: :sawtooth), hertz, start)
+  flutter = OscillatorNode(context, frequency: 27)
+  croak = croaked(context, reed, flutter, hertz, start)
   turned_down(context, croak, 0.42 * tone.maturity).connect(envelope)
 
   if tone.is_new { _ = ping(context, hertz * 4.0, 0.09, start, output) }
+
+  singing = Singing { release, oscillators: [bubble, reed, flutter] }
+  for oscillator in singing.oscillators { oscillator.start(start) }
+
+  singing.end_at(start + tone.seconds)
+  singing
+}
+
+// The note lets go a little early, so that two of the same pitch are heard as two.
+pub fn Singing.end_at(self, end: F64) {
+  @release.gain.cancel_scheduled_values(0)
+  @release.gain.set_target_at_time(0, end - 0.05, 0.018)
+  for oscillator in @oscillators { oscillator.stop(end + release_seconds) }
 }
 
 // Each note slides up to its pitch, as a bubble does when it surfaces.
-fn gliding(oscillator: OscillatorNode, hertz: F64, start: F64, end: F64) -> OscillatorNode {
+fn gliding(oscillator: OscillatorNode, hertz: F64, start: F64) -> OscillatorNode {
   oscillator.frequency.set_value_at_time(hertz * 0.8, start)
   oscillator.frequency.exponential_ramp_to_value_at_time(hertz, start + 0.025)
-  oscillator.start(start)
-  oscillator.stop(end + release_seconds)
   oscillator
 }
 
@@ -38,9 +51,9 @@ fn gliding(oscillator: OscillatorNode, hertz: F64, start: F64, end: F64) -> Osci
 fn croaked(
   context: BaseAudioContext,
   source: AudioNode,
+  flutter: AudioNode,
   hertz: F64,
   start: F64,
-  end: F64,
 ) -> AudioNode {
   mouth = BiquadFilterNode(context, type: :lowpass, q: 6)
   mouth.frequency.set_value_at_time(hertz * 1.5, start)
@@ -49,10 +62,7 @@ fn croaked(
   source.connect(mouth)
 
   throat = turned_down(context, mouth, 0.75)
-  flutter = OscillatorNode(context, frequency: 27)
   turned_down(context, flutter, 0.25).connect(throat.gain)
-  flutter.start(start)
-  flutter.stop(end + release_seconds)
   throat
 }
 

@@ -1,7 +1,7 @@
 // The Speaker that a real browser has.
 import browser
 import ./speaker { Speaker, Tone }
-import ./voice { turned_down }
+import ./voice { Singing, turned_down }
 
 data Studio { context: AudioContext, input: GainNode }
 
@@ -9,6 +9,7 @@ var studio: Studio? = none
 
 // The latest note is sung through this, so that it can be cut short.
 var gate: GainNode? = none
+var singing: Singing? = none
 
 // How far the audio clock is ahead of the page's.
 var clock_offset = 0.0
@@ -28,12 +29,17 @@ pub WebAudio is Speaker {
     Studio { context, input } = web_audio.studio else return
     start = audio_time(context, time)
 
-    // The last note may still be sounding, if the tune or the tempo has changed since it began.
+    // The last note may still be sounding, if the tune has changed since it began.
     close_gate(start)
     output = GainNode(context)
     output.connect(input)
     web_audio.gate = output
-    voice.sing(context, tone, start, output)
+    web_audio.singing = voice.sing(context, tone, start, output)
+  }
+
+  fn move_end(self, time: F64) {
+    context = web_audio.studio?.context else return
+    if web_audio.singing is some(latest) { latest.end_at(audio_time(context, time)) }
   }
 
   fn pulse(self, is_strong: Bool, time: F64) {

@@ -13,10 +13,17 @@ pub var beats_a_minute = 180
 // The step of the lap that's being played, or that play will go on from.
 pub var step = 0
 var step_began = 0.0
+
+// A step keeps the tempo that it began with, for the swimmer and the speaker alike.
+var step_seconds = seconds_a_step()
+
 pub var laps_played = 0
 
 // The note that's being sung. One that an edit puts under the swimmer waits for the next lap.
 var sung: Note? = none
+
+// How much the speaker has left of its latest note, which an edit may since have erased.
+var steps_to_sing = 0
 
 // Counting the laps that are started again lets `perform` start over at each one.
 var restarts = 0
@@ -25,7 +32,8 @@ var is_single_lap = false
 
 pub live is_finished = @has_played_out and pond.is_at_last_stage and not @is_lingering
 pub live sounding = if @is_playing and pond.tune.note_at(@step) == @sung { @sung } else { none }
-live step_seconds = 60.0 / F64(@beats_a_minute * steps_per_beat)
+
+fn seconds_a_step() -> F64 { 60.0 / F64(@beats_a_minute * steps_per_beat) }
 
 pub fn play() {
   if @is_finished { jump_to(0) }
@@ -100,6 +108,7 @@ task perform {
   restart on @restarts
 
   @step_began = now()
+  @steps_to_sing = 0
   sound_step(takes_up_note: true)
   loop {
     due = @step_began + @step_seconds
@@ -108,6 +117,7 @@ task perform {
     // After a stall the tune carries on from here, and doesn't rush to catch up.
     @step_began = max(due, now() - lead_seconds)
     @step += 1
+    @steps_to_sing = max(0, @steps_to_sing - 1)
     if @step >= pond.lap_steps { finish_lap() }
     if not @is_playing { return }
     sound_step()
@@ -117,16 +127,24 @@ task perform {
 // A note is sung from its first step, unless Play takes it up partway through.
 fn sound_step(takes_up_note: Bool = false) {
   time = @step_began + lead_seconds
+  take_up_tempo(time)
   if @step % (steps_per_bar / 2) == 0 { Speaker.pulse(@step % steps_per_bar == 0, time) }
   found = pond.tune.note_at(@step)
   if found is some(note) and (note.start == @step or takes_up_note) {
-    seconds = F64(note.end() - @step) * @step_seconds
+    @steps_to_sing = note.end() - @step
+    seconds = F64(@steps_to_sing) * @step_seconds
     is_new = pond.latest_change?.given() == note
     Speaker.sing(Tone { pitch: note.pitch, seconds, maturity: pond.maturity, is_new }, time)
     @sung = note
   } else if found != @sung {
     @sung = none
   }
+}
+
+fn take_up_tempo(time: F64) {
+  if @step_seconds == seconds_a_step() { return }
+  @step_seconds = seconds_a_step()
+  if @steps_to_sing > 0 { Speaker.move_end(time + F64(@steps_to_sing) * @step_seconds) }
 }
 
 fn finish_lap() {
