@@ -3,8 +3,8 @@ import test_tabs { BrowserTab, css, open_tab, wait }
 import ./rules/notation { pitch_name }
 import ./sound/speaker { Speaker }
 import ./visits {
-  SilentSpeaker, caption, handle, heard, listed, open_pond, open_small_pond, play_slowly,
-  pool_notes, tones,
+  SilentSpeaker, caption, handle, heard, listed, messages, open_pond, open_small_pond, play_slowly,
+  pool_notes, rows, tones,
 }
 
 with test_tabs, Speaker = SilentSpeaker {}
@@ -50,6 +50,81 @@ test "a change that's moved later takes along the one that needs its room" {
   tab = open_small_pond()
   move_by_keys(tab, 1, ["down", "down"])
   expect verbs(tab) == "Shift Remove Add" and tab.has_text(css(".toast"), "any later")
+}
+
+type Hand = mouse | finger | taps | keys
+
+fn drop_row(tab: BrowserTab, hand: Hand, from: Int, to: Int) {
+  (frame, place) = (tab.bounding_box(css(".stages")), tab.bounding_box(handle(to)))
+  y = place.y - frame.y + place.height * (if to < from { 0.25 } else { 0.75 })
+  match hand {
+    :mouse => {
+      tab.hover(handle(from))
+      tab.pointer_down()
+      tab.point_at(css(".stages"), 15.0, y)
+      tab.pointer_up()
+    }
+    :finger => {
+      tab.finger_down(handle(from), 15.0, 15.0)
+      tab.finger_move(css(".stages"), 15.0, y)
+      tab.finger_up()
+    }
+    :taps => for row in [from, to] { tab.tap(handle(row)) }
+    :keys =>
+      move_by_keys(tab, from, List.filled((to - from).abs(), if to < from { "up" } else { "down" }))
+  }
+
+  wait(500ms)
+}
+
+// The window is tall enough to show every row.
+fn open_whole_list() -> BrowserTab {
+  tab = open_tab("/")
+  tab.resize(1600, 1100)
+  tab.set_frame_rate(10)
+  tab
+}
+
+// The changes by the numbers that they had at first.
+fn numbers(tab: BrowserTab, first_rows: [Text]) -> Text {
+  rows(tab).map(row => "{(first_rows.find(row) else panic("that's a new change")) + 1}").join(" ")
+}
+
+fn list_news(tab: BrowserTab) -> Text { tab.texts(css(".stages [aria-live]")).join("") }
+
+test "a row lands where it's dropped, even if it has to push another along" {
+  set_time_limit(120s)
+  hand = each(Hand.all)
+  tab = open_whole_list()
+  first_rows = rows(tab)
+  for (from, to, order, roughness) in [
+    (9, 8, "1 2 3 4 5 6 8 9 7 10 11 12", 199),
+    (8, 9, "1 2 3 4 5 6 7 10 8 9 11 12", 225),
+    (9, 2, "8 9 1 2 3 4 5 6 7 10 11 12", 281),
+  ] {
+    drop_row(tab, hand, from, to)
+    expect numbers(tab, first_rows) == order and tab.is_visible("Roughness {roughness}")
+    expect messages(tab).is_empty() and list_news(tab).ends_with(" {to} of 12 in Changes.")
+    tab.click("Undo")
+  }
+}
+
+// A screen reader hears the list's news at once, and a toast after that.
+test "a row that can't go where it's dropped lands as near as it can, and the page says where" {
+  set_time_limit(120s)
+  hand = each(Hand.all)
+  tab = open_whole_list()
+  first_rows = rows(tab)
+  for (from, to, order, reason, place) in [
+    (9, 1, "8 9 1 2 3 4 5 6 7 10 11 12", "can't come any sooner", 2),
+    (8, 12, "1 2 3 4 5 6 7 10 11 12 8 9", "can't come any later", 11),
+  ] {
+    drop_row(tab, hand, from, to)
+    expect numbers(tab, first_rows) == order and messages(tab).size == 1
+    expect messages(tab)[0].contains(reason) and messages(tab)[0].ends_with(" {place} of 12.")
+    tab.click("Dismiss")
+    tab.click("Undo")
+  }
 }
 
 // The first and last stages come to 146 and 47. Between them, "C4 D4" is 18, "C4 E4" is 33, "C4 E4
