@@ -5,7 +5,7 @@ import ./leaving_out {
 }
 import ./matching
 import ./note { Note, steps_per_bar }
-import ./order { are_same_changes, can_be_followed, is_free_to_move, is_moved }
+import ./order { are_same_changes, can_be_followed, is_as_near_as_it_can_be, is_free_to_move, is_moved }
 import ./smoothing
 import ./stages { differ_by, is_drawn_from, keeps_shared_notes, stages_between }
 import ./tune { Tune }
@@ -70,6 +70,7 @@ pub fn Growth.with_change_moved(self, from: Int, to: Int) -> Growth {
   require 0 <= from < @changes.size and 0 <= to < @changes.size
   claim is_reordering(result, self)
   claim if is_free_to_move(@changes, from, to) { is_moved(result.changes, @changes, from, to) }
+  claim is_as_near_as_it_can_be(result.changes, @changes[from], to)
   claim never panics
   claim terminates
 

@@ -1,6 +1,8 @@
 // Ways to reorder changes. Whatever they're asked for, they keep the order safe.
 import ./change { Change, are_in_safe_order }
 
+part proofs/order
+
 pub spec fn are_same_changes(a: [Change], b: [Change]) -> Bool {
   a.size == b.size and every change in a { b.has(change) } and every change in b { a.has(change) }
 }
@@ -70,6 +72,7 @@ pub fn moved(changes: [Change], from: Int, to: Int) -> List<Change> {
   require 0 <= from < changes.size and 0 <= to < changes.size
   claim are_in_safe_order(result) and are_same_changes(result, changes)
   claim if is_free_to_move(changes, from, to) { is_moved(result, changes, from, to) }
+  claim is_as_near_as_it_can_be(result, changes[from], to)
 
   var ordered: List<Change> = changes, place = from
   for at in reverse to..from {
@@ -97,6 +100,53 @@ pub fn moved(changes: [Change], from: Int, to: Int) -> List<Change> {
   }
 
   ordered
+}
+
+// The change is at `to`, or else all that lies beyond it on that side has to stay there.
+pub spec fn is_as_near_as_it_can_be(changes: [Change], change: Change, to: Int) -> Bool {
+  any place in 0..changes.size {
+    changes[place] == change
+      and (place <= to or must_stay_ahead(changes, 0, place))
+      and (place >= to or must_stay_behind(changes, place, changes.size))
+  }
+}
+
+// Each change from `start` on makes room for the one at `place`, or for another that does.
+pub spec fn must_stay_ahead(changes: [Change], start: Int, place: Int) -> Bool {
+  every earlier in start..place {
+    any later in earlier + 1..=place { changes[later].waits_for(changes[earlier]) }
+  }
+}
+
+// Each change before `end` waits for the one at `place`, or for another that does.
+pub spec fn must_stay_behind(changes: [Change], place: Int, end: Int) -> Bool {
+  every later in place + 1..end {
+    any earlier in place..later { changes[later].waits_for(changes[earlier]) }
+  }
+}
+
+// So a change lands where it's dropped whenever some safe order has it there.
+pub proof fn no_safe_order_is_nearer(
+  changes: [Change],
+  at: Int,
+  to: Int,
+  other: [Change],
+  other_at: Int,
+) {
+  require are_in_safe_order(changes) and can_be_followed(other, changes)
+  require 0 <= at < changes.size and 0 <= other_at < other.size and other[other_at] == changes[at]
+  require is_as_near_as_it_can_be(changes, changes[at], to)
+  claim (at - to).abs() <= (other_at - to).abs()
+
+  if at > to {
+    stay_ahead(changes, 0, at, other, other_at)
+    pigeonhole(changes[..at], change => change, other[..other_at])
+  }
+
+  if at < to {
+    stay_behind(changes, at, changes.size, other, other_at)
+    pigeonhole(changes[at + 1..], change => change, other[other_at + 1..])
+  }
 }
 
 // Moves a change past others, when that leaves none of them ahead of one that it waits for.

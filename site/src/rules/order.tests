@@ -1,4 +1,6 @@
-import ./samples { note_of }
+import random
+import ./growth { Growth }
+import ./samples { note_of, opening_of, random_tune }
 
 // The add waits for the shift, which waits for the removal. The other two are free.
 fn example() -> List<Change> {
@@ -31,6 +33,50 @@ test "a change that's moved later takes along what waits for it" {
 
 test "a change can't trade places with one that it waits for" {
   expect moved(example(), 2, 1) == example() and moved(example(), 1, 2) == example()
+}
+
+// Each safe order of the changes, found by trying whichever can come next.
+fn safe_orders(changes: [Change]) -> List<List<Change>> {
+  if changes.is_empty() { return [[]] }
+  var orders = List<List<Change>>()
+  for first in changes {
+    rest = changes.filter(other => other != first)
+    if rest.any(other => first.waits_for(other)) { continue }
+    for order in safe_orders(rest) { orders.push([first] + order) }
+  }
+
+  orders
+}
+
+fn place_in(order: [Change], change: Change) -> Int { order.find(change) else panic("it's lost") }
+
+// The ticket's words, with what must stay ahead or behind read off the safe orders.
+fn slow_moved(changes: [Change], from: Int, to: Int, orders: [List<Change>]) -> List<Change> {
+  change = changes[from]
+  if from < to {
+    last = changes.size - 1
+    mirrored = orders.map(order => order.reversed())
+    return slow_moved(changes.reversed(), last - from, last - to, mirrored).reversed()
+  }
+
+  place = orders.map(order => place_in(order, change)).min_by(at => (at - to).abs()) else from
+  passable = changes[..from].filter(
+    other => orders.any(order => place_in(order, change) < place_in(order, other))
+  )
+  passed = passable[passable.size - (from - place)..]
+  changes[..=from].filter(other => not passed.has(other)) + passed + changes[from + 1..]
+}
+
+test "every move agrees with a search of the safe orders" (seed: u32, other_seed: u32) {
+  growth = Growth(opening_of(random_tune(seed), 3), opening_of(random_tune(other_seed), 3))
+  orders = safe_orders(growth.changes)
+  var dice = random.new(seed)
+  changes = orders[dice.below(orders.size)]
+  for from in 0..changes.size {
+    for to in 0..changes.size {
+      expect moved(changes, from, to) == slow_moved(changes, from, to, orders)
+    }
+  }
 }
 
 fn wishing(numbers: [Int]) -> List<Int> {
