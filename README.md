@@ -17,7 +17,7 @@ It's written in Stet, whose pages are experimental. This one has only been tried
 - **Type `#` or `+`** to raise the note that Backspace would take back by a semitone, and `-` to lower it. A letter writes the nearest white key of that name, or the lower of two that are as near.
 - **Tempo** takes effect at the next half beat. A note that's being sung isn't struck again, and ends when the swimmer reaches its end.
 - **Linger** repeats the stage that you're at. The slider and the list go to any other. If you write or reorder while it plays, a note that lands under the swimmer partway through isn't sung, or shown as sounding, until the next lap.
-- **Reorder the changes** by dragging them, or with Smooth, Start to end and Shuffle. If one change makes room for another, it stays ahead of it. A reordering leaves the pool at the stage that it has reached, and so do its Undo and Redo. If that stage's tune changes, its lap starts again, whether it's playing or paused. A lingering lap that's playing keeps its beat.
+- **Reorder the changes** by dragging them, or with Smooth, Start to end and Shuffle. If one change makes room for another, it stays ahead of it. A row that's moved by mouse, finger or keys lands where it's dropped whenever some safe order has it there. It passes the nearest changes that it can, and pushes along those that must stay ahead of it or behind it. Otherwise it lands as near as it can, and the page says so and gives its place. A reordering leaves the pool at the stage that it has reached, and so do its Undo and Redo. If that stage's tune changes, its lap starts again, whether it's playing or paused. A lingering lap that's playing keeps its beat.
 - **The list scrolls to follow the stage,** except while a row is held, or the mouse or a finger is on the list. If the stage moves on meanwhile, the list catches up when a lap next ends, even a lingering one.
 - **Leave a change out** with the × on its row. That edits the frog: a note that was to be shifted or removed stays as the tadpole has it, and one that was to be added leaves a rest. The changes that are left keep their order, unless the notes now match another way, and then they're smoothed afresh. If the order is kept, the pool's stage is the number of those changes that it had made, including any that were only cut short. If they're smoothed, its number drops by one if the change had been made, and it goes to the last stage if the list is now too short. Undo, saving and the lap treat it as they do writing on the frog's grid.
 - **Keep as the new tadpole** starts from the current stage. The changes that are left keep their order, unless its notes now match the frog's another way, and then they're smoothed afresh. It also saves that creature under the pool, to use as either tune later.

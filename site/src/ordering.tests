@@ -69,7 +69,7 @@ fn drop_row(tab: BrowserTab, hand: Hand, from: Int, to: Int) {
       tab.finger_move(css(".stages"), 15.0, y)
       tab.finger_up()
     }
-    :taps => for row in [from, to] { tab.tap(handle(row)) }
+    :taps => for name in [from, to].map(row => tab.name_of(handle(row))) { tab.tap(name) }
     :keys =>
       move_by_keys(tab, from, List.filled((to - from).abs(), if to < from { "up" } else { "down" }))
   }

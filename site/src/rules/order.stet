@@ -66,7 +66,8 @@ fn most_wanted(remaining: [Change], wish: [Change]) -> Int {
 
 fn rank(change: Change, wish: [Change]) -> Int { wish.find(change) else wish.size }
 
-// Moves one change past those as far as `to`. Any that it can't pass are pushed along ahead of it.
+// Moves one change to `to`, past the nearest that it can pass, and pushes the others along. It only
+// stops short if there are no more to pass.
 pub fn moved(changes: [Change], from: Int, to: Int) -> List<Change> {
   proved require are_in_safe_order(changes)
   require 0 <= from < changes.size and 0 <= to < changes.size
@@ -75,24 +76,30 @@ pub fn moved(changes: [Change], from: Int, to: Int) -> List<Change> {
   claim is_as_near_as_it_can_be(result, changes[from], to)
 
   var ordered: List<Change> = changes, place = from
-  for at in reverse to..from {
+  for at in reverse 0..from {
     // The change has reached `place`, and those that it is pushing lie between there and `at`.
-    invariant at <= place <= from
+    invariant at <= place <= from and min(from, to) <= place
+    invariant ordered[place] == changes[from] and must_stay_ahead(ordered, at, place)
     invariant if is_free_to_move(changes, from, to) {
       place == at and is_moved(ordered, changes, from, place)
     }
 
+    if place <= to { break }
     if not ordered[at + 1..=place].any(pushed => pushed.waits_for(ordered[at])) {
       slide(edit ordered, at, place)
       place -= 1
     }
   }
 
-  for at in from + 1..to + 1 {
-    invariant if from < to and is_free_to_move(changes, from, to) {
+  if to <= from { return ordered }
+  for at in from + 1..changes.size {
+    invariant from <= place < at and place <= to
+    invariant ordered[place] == changes[from] and must_stay_behind(ordered, place, at)
+    invariant if is_free_to_move(changes, from, to) {
       place == at - 1 and is_moved(ordered, changes, from, place)
     }
 
+    if place == to { break }
     if not ordered[place..at].any(pushed => ordered[at].waits_for(pushed)) {
       slide(edit ordered, at, place)
       place += 1

@@ -31,8 +31,9 @@ test "a change that's moved later takes along what waits for it" {
   expect numbers_of(moved(example(), 1, 4)) == [0, 3, 1, 2, 4]
 }
 
-test "a change can't trade places with one that it waits for" {
-  expect moved(example(), 2, 1) == example() and moved(example(), 1, 2) == example()
+test "a change can't trade places with one that it waits for, so both pass the nearest other" {
+  expect numbers_of(moved(example(), 2, 1)) == [1, 2, 0, 3, 4]
+  expect numbers_of(moved(example(), 1, 2)) == [0, 3, 1, 2, 4]
 }
 
 // Each safe order of the changes, found by trying whichever can come next.

@@ -132,11 +132,13 @@ pub fn shuffle() {
   reorder(@growth.following(wish))
 }
 
-// Returns false if the change couldn't go all the way, because others had to stay ahead of it.
-pub fn move_change(from: Int, to: Int) -> Bool {
+// Returns the place where the change lands, which falls short if no safe order has it at `to`.
+pub fn move_change(from: Int, to: Int) -> Int {
   change = @growth.changes[from]
-  reorder(@growth.with_change_moved(from, to))
-  @growth.changes[to] == change
+  reordered = @growth.with_change_moved(from, to)
+  place = reordered.changes.find(change) else panic("a move loses no change")
+  reorder(reordered)
+  place
 }
 
 fn commit(next: Pond, spelling: Spelling = :sharps) {

@@ -14,15 +14,18 @@ fn label(change: Change) -> Text {
   "{words.describe(change, black_keys.spelling)}, {words.place_of(change)}"
 }
 
+// The list tells a screen reader where the row was dropped, so if it lands elsewhere, the toast
+// that's heard next says where.
 fn drop(move: sortable.Move<Change>) {
-  if pond.move_change(move.from.index, move.to.index) { return }
-  toasts.show(
-    if move.to.index < move.from.index {
-      "That change can't come any sooner. Another has to make room for it, or two notes would overlap."
-    } else {
-      "That change can't come any later. It has to make room for another, or two notes would overlap."
-    }
-  )
+  place = pond.move_change(move.from.index, move.to.index)
+  if place == move.to.index { return }
+  reason = if move.to.index < place {
+    "That change can't come any sooner. Another has to make room for it, or two notes would overlap."
+  } else {
+    "That change can't come any later. It has to make room for another, or two notes would overlap."
+  }
+
+  toasts.show("{reason} It's {place + 1} of {pond.growth.changes.size}.")
 }
 
 pub view ChangeList() {
