@@ -5,7 +5,9 @@ import ./leaving_out {
 }
 import ./matching
 import ./note { Note, steps_per_bar }
-import ./order { are_same_changes, can_be_followed, is_as_near_as_it_can_be, is_free_to_move, is_moved }
+import ./order {
+  are_same_changes, can_be_followed, is_as_near_as_it_can_be, is_free_to_move, is_moved,
+}
 import ./smoothing
 import ./stages { differ_by, is_drawn_from, keeps_shared_notes, stages_between }
 import ./tune { Tune }

@@ -87,23 +87,6 @@ pub proof fn same_are_left(
   )
 }
 
-pub proof fn left_in_two_parts(others: [Change], at: Int, left_out: Change, needed: [Change]) {
-  require 0 <= at <= others.size
-  claim changes_left(others, left_out, needed)
-    == changes_left(others[..at], left_out, needed) + changes_left(others[at..], left_out, needed)
-
-  prove others == others[..at] + others[at..]
-  prove others.filter_map(other => cut_back(other, left_out))
-    == others[..at].filter_map(other => cut_back(other, left_out))
-      + others[at..].filter_map(other => cut_back(other, left_out))
-
-  filter_join(
-    others[..at].filter_map(other => cut_back(other, left_out)),
-    others[at..].filter_map(other => cut_back(other, left_out)),
-    cut => needed.has(cut),
-  )
-}
-
 // The later change is the earlier one, though its new note may have been cut short.
 pub spec fn stems_from(later: Change, earlier: Change) -> Bool {
   later.taken() == earlier.taken() and match (later.given(), earlier.given()) {

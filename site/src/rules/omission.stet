@@ -2,8 +2,7 @@
 import ./change { Change }
 import ./growth { Growth }
 import ./leaving_out {
-  all_stem_from, changes_left, is_in_frog_without, keep_their_order, left_in_two_parts,
-  same_are_left,
+  all_stem_from, changes_left, is_in_frog_without, keep_their_order, same_are_left,
 }
 import ./note { Note }
 import ./tune { Tune }
@@ -41,8 +40,9 @@ pub fn leave_out(growth: Growth, at: Int, stage: Int) -> Omission {
   claim never panics
   claim terminates
 
-  (left_out, regrown) = (growth.changes[at], growth.without(at))
-  (notes, others) = (growth.frog.notes(), growth.changes_but(at))
+  (left_out, others) = (growth.changes[at], growth.changes_but(at))
+  regrown = growth.without(at)
+  notes = growth.frog.notes()
   others_made = if at < stage { stage - 1 } else { stage }
   left = changes_left(others, left_out, regrown.changes)
   left_made = changes_left(others[..others_made], left_out, regrown.changes)

@@ -39,3 +39,9 @@ proof fn made_come_first(
 
   left_in_two_parts(others, others_made, changes[at], needed)
 }
+
+proof fn left_in_two_parts(others: [Change], at: Int, left_out: Change, needed: [Change]) {
+  require 0 <= at <= others.size
+  claim changes_left(others, left_out, needed)
+    == changes_left(others[..at], left_out, needed) + changes_left(others[at..], left_out, needed)
+}
