@@ -28,7 +28,7 @@ If a black key reaches a grid while Black keys is Off, it goes to Sharps. It goe
 
 A link may spell a black key as `C#4` or `Db4`, and Copy link uses the names that are showing. In an address, `#` has to be written `%23`. `E#`, `B#`, `Cb` and `Fb` can't be read.
 
-If a change that's left out was making room for others, the note that stays is written over their notes, and cuts them back as it would on the grid. A change whose note is only cut short keeps its place in the list, and one that has nothing left to do goes. A shift whose new note is wholly covered has lost its match, so the list is smoothed.
+If a change that's left out was making room for others, the note that stays is written over their notes, and cuts them back as it would on the grid. A change whose note is only cut short keeps its place in the list, and one that has nothing left to do goes. A shift whose new note is wholly covered has lost its match, so the list is smoothed. A shift that's cut until it isn't small may be split into a removal and an addition, and then too the list is smoothed. When two matches are as near as each other, either may be chosen, so a × can smooth the list though it frees no note.
 
 When a × does more than leave its change out, one message says so, and a screen reader hears it too. It has whichever of these apply, in this order: "That also erased 3 notes of the frog.", "That also shortened 1 note of the frog." and "The other changes were smoothed afresh." The change's own note isn't counted.
 
@@ -42,6 +42,10 @@ Apart from Keep and leaving a change out, changing a tune works out the changes 
 - **Matched notes don't pass each other,** so a low and a high note that trade order can take three changes where two would do.
 - **A note that's written inside a long one doesn't split it.** The long one keeps its beginning and loses its end.
 - **A link that's cut short opens if what's left can be read.** It may have a shorter frog, and the page doesn't say so.
+- **Another tab's change empties Undo.**
+- **Hear it once plays one lap,** despite Linger or an edit.
+- **A slow device can slip a beat during writing,** even while lingering.
+- **Light high contrast is hard to read.** The rows' handles and some of the grids' labels are almost white on white.
 
 ## The rules
 
@@ -63,11 +67,13 @@ These are proved too. Each proof stops where the right-hand column begins. An or
 | The series is short. No other way of matching the notes that differ needs fewer changes, if its shifts are small and don't pass each other | That the nearer note is matched when two ways need as few |
 | The lap is the fewest whole bars that hold both tunes, and at least one. Every note of every stage ends within it | That the whole lap is played and drawn |
 | Reordering leaves the two tunes as they were, and neither loses nor invents a change. A safe order is followed exactly | What becomes of an order that isn't safe |
-| A change lands where it's dropped, and the rest keep their order, if that's safe | Where it lands otherwise, and what it pushes along |
+| A change lands where it's dropped if any safe order has it there, and otherwise as near as any has it. If it needn't push another along, the rest keep their order | Which changes it passes and pushes otherwise, and what the page says of where it landed |
 | Smooth never raises the roughness figure | That it ever lowers it, and finds the least with up to six changes. That the figure is the sum of the squares of each stage's leaps and silences |
 | A kept stage is exactly the new tadpole, and the frog stays as it was. If the same changes are left, they keep their order, and otherwise they're smoothed | That the creature is saved, and that other tabs don't lose it |
-| Leaving a change out never alters the tadpole, and no stage then has that change made. The frog's other notes stay, except that any in the way of the tadpole's note are shortened or erased | Which stage the pool is then at, and that one Undo brings back the frog, the changes and their order |
-| After a change is left out, the rest keep their order if none of them is new. If any notes now match another way, the whole list is smoothed | That a change whose note is only cut short keeps its place. A shift that's cut until it isn't small doesn't (see REVIEWS.md) |
+| Leaving a change out never alters the tadpole, and no stage then has that change made. The frog's other notes stay, except that any in the way of the tadpole's note are shortened or erased | That one Undo brings back the frog, the changes and their order |
+| After a change is left out, the rest keep their order if none of them is new. If any notes now match another way, the whole list is smoothed | That a change whose note is only cut short keeps its place, unless it's a shift that's no longer small |
+| The counts for a ×'s message are just the frog's other notes that were erased, and those that were shortened. Unless it's to say that the list was smoothed, no change is new or has passed another | The message's words, that it's shown, and that it never says "smoothed" of an order that was kept |
+| After a × that keeps the order, the pool has made just those of the remaining changes that it had made before, whether or not they were cut short | Which stage it's at when the list is smoothed |
 | A tune that's written as text, in sharps or in flats, reads back exactly. A saved or shared pair comes back with the same changes in the same order | That each name stands for the right key, and that the text gets through the address and the browser's storage unchanged |
 | Checking an Earlier tunes entry for a tune finds it just when Bring them back would give it | Looking for it anywhere else, and that a pair is set aside just when a tune would be lost |
 | Writing a note changes only the notes that it overlaps. Each keeps its part before the new note, or if it has none, any part after | Which note a key or a drag writes |
@@ -83,6 +89,7 @@ The rest is **only tested:**
 - Nothing that's done with a link loses your own tunes or their order.
 - Keep, a song, a kept creature and Bring them back never lose a tune that's on a grid, even after a reload.
 - Unless you're lingering, reordering never makes a lap that's part of one tune and part of another.
+- When a row lands short of where it's dropped, the message that gives its real place is in a part of the page that screen readers announce. No real screen reader has been tried.
 - The list stays still under the mouse, and under a row that's held by mouse, finger or keys. It follows again by the next lap.
 - A note that the pool shows as sounding has been sent to the speaker, even after a pause inside it.
 - Each button, key and gesture hands the right tune, note or stage to the proved code.
@@ -98,7 +105,7 @@ That a stage or a row is within the list is **checked at run time,** wherever it
 
 | In site/src | What it has |
 |-|-|
-| rules/ | Plain functions and their claims. Start at growth.stet. matching.stet finds the changes, smoothing.stet proposes an order, order.stet keeps any order safe, and stages.stet carries it out. leaving_out.stet takes a change back out of the frog. keyboard.stet places the black keys, and rows.stet gives them rows |
+| rules/ | Plain functions and their claims. Start at growth.stet. matching.stet finds the changes, smoothing.stet proposes an order, order.stet keeps any order safe, and stages.stet carries it out. leaving_out.stet takes a change back out of the frog, and omission.stet says what else that did. keyboard.stet places the black keys, and rows.stet gives them rows |
 | rules/proofs/ | The longer lemmas |
 | state/ | The tunes with their history, the player, the choice of Black keys, the kept creatures, and the earlier tunes |
 | sound/ | The Speaker port, and the synthesizer behind it |

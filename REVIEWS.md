@@ -1,5 +1,7 @@
 # Reviews
 
+The four bugs below have since been dealt with, and the owner has answered the questions. README.md says what holds today.
+
 ## 2027-01-08, at b0f31d9
 
 I found two small bugs. Neither breaks the spec's rules about stages, and neither loses a tune.
