@@ -343,7 +343,15 @@ test "the longest list doesn't scroll away from a change that's left out" {
   tab.scroll_by(css(".stages"), 0.0, -9000.0)
   wait(1s)
   top = tab.bounding_box(css(".first-stage"))
-  leave_out(tab, 1)
+
+  // The mouse holds the list still by being over it, and the keys don't.
+  if each(false, true) {
+    leave_out(tab, 1)
+  } else {
+    tab.hover("Linger")
+    tab.press_in("Leave out change 1", "enter")
+  }
+
   expect caption(tab) == "Frog stage 62 of 62" and tab.bounding_box(css(".first-stage")) == top
   tab.click("Previous stage")
   expect tab.bounding_box(css("[aria-current=step]")).overlaps(tab.bounding_box(css(".stages")))
