@@ -1,5 +1,5 @@
 import test_tabs { BrowserTab, css, open_tab, wait }
-import ./visits { caption, open_pond, open_small_pond, outlook, play_slowly, pool_notes }
+import ./helpers { caption, link_of, open_pond, open_small_pond, outlook, play_slowly, pool_notes }
 
 with test_tabs
 
@@ -50,14 +50,14 @@ test "a note is colored by the tune that it belongs to, and the newest is marked
 
 test "time runs clockwise from the top of the pool, and higher notes lie farther out" {
   tab = open_pond("C4:4 E4:4", "C4:4 E4:4")
-  places = ["C", "E"].map(letter => tab.attribute(css(".pool text", text: letter), "x") else "")
-  expect places == ["152", "-192"]
+  across = ["C", "E"].map(letter => tab.attribute(css(".pool text", text: letter), "x") else "")
+  expect across == ["152", "-192"]
 }
 
 test "four bars go once around the pool too" {
   tab = open_pond("C4:16 -:4 E4:8", "C4:1")
-  places = ["C", "E"].map(letter => tab.attribute(css(".pool text", text: letter), "x") else "")
-  expect places == ["152", "-192"] and tab.count(css(".pool .bar-line")) == 4
+  across = ["C", "E"].map(letter => tab.attribute(css(".pool text", text: letter), "x") else "")
+  expect across == ["152", "-192"] and tab.count(css(".pool .bar-line")) == 4
 }
 
 test "the grids shade just the bars that aren't played" {
@@ -75,8 +75,7 @@ test "two silent tunes leave the pool empty" {
 
 test "the link that's copied has both tunes and their order" {
   tab = open_pond("C4:2 D4:2", "E4:2 F4:2", order: each("0 1", "1 0"))
-  tab.click("Copy link")
-  expect tab.copied()?.ends_with(tab.address()) == true
+  expect link_of(tab).ends_with(tab.address())
 }
 
 test "a broken link says so, and leaves the usual tunes" {

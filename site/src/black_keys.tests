@@ -1,10 +1,10 @@
 // Page tests of the Black keys control, and of the rows and names that it gives.
 import test_tabs { BrowserTab, css, open_tab, wait }
 import ./sound/speaker { Speaker }
-import ./visits {
-  SilentSpeaker, black_keys, caption, choose_song, click_cell, grid_named, heard, keep_stage,
-  listed, open_pond, open_small_pond, outlook, play_slowly, point_at_cell, pool_notes, rows_for,
-  tunes, write_afresh,
+import ./helpers {
+  SilentSpeaker, black_keys, bring_back, caption, choose_song, click_cell, grid_named, grid_pitches,
+  heard, keep_stage, listed, open_pond, open_small_pond, outlook, play_slowly, point_at_cell,
+  pool_notes, tunes, write_afresh,
 }
 
 with test_tabs, Speaker = SilentSpeaker {}
@@ -16,7 +16,7 @@ test "a fresh page is Off, and each choice gives both grids its rows" {
     tab.click(choice)
     expect black_keys(tab) == choice
     for role in ["tadpole", "frog"] {
-      expect tab.texts(css(".from-{role} .pitch-row")).reversed().join(" ") == rows_for(choice)
+      expect tab.texts(css(".from-{role} .pitch-row")).reversed().join(" ") == grid_pitches(choice)
       expect tab.count(css(".from-{role} .black")) == black_rows
       expect tab.texts(css(".from-{role} .tonic")) == ["C4", "C5"]
     }
@@ -27,14 +27,14 @@ test "a click in each of the 22 rows writes its key there, and sounds it" {
   set_time_limit(120s)
   tab = open_pond("", "")
   tab.click("Flats")
-  for step, name in rows_for("Flats").words().list() {
+  for step, name in grid_pitches("Flats").words().list() {
     click_cell(tab, "Frog tune", F64(step), name)
     expect tab.texts(css(".from-frog .written:has(.body[y='{1 + 19 * step}'])"))
       == [name.first_bytes(name.size - 1)]
   }
 
-  expect heard() == rows_for("Sharps")
-  expect tunes(tab) == " > {rows_for("Flats").replace("♭", "b").replace(" ", ":1 ")}:1"
+  expect heard() == grid_pitches("Sharps")
+  expect tunes(tab) == " > {grid_pitches("Flats").replace("♭", "b").replace(" ", ":1 ")}:1"
 }
 
 test "a note is dragged to a black row, stretched and erased there" {
@@ -177,7 +177,7 @@ test "a black key that comes by any other route goes to Sharps, however it was s
     :undo => tab.click("Undo")
     :redo => tab.click("Redo")
     :creature => for button in ["Frog that sings D♯4", "Use as the frog"] { tab.click(button) }
-    :earlier_tunes => for button in ["Earlier tunes 1", "Bring them back"] { tab.click(button) }
+    :earlier_tunes => bring_back(tab, 1)
     :other_tab => tab.store(:local, "pond", flat_pair)
   }
 
@@ -231,8 +231,7 @@ test "earlier tunes keep their black keys, and are the same under either spellin
   tab.click("Sharps")
   choose_song(tab, "tadpole", "Frogspawn")
   tab.reload()
-  tab.click("Earlier tunes 1")
-  tab.click("Bring them back")
+  bring_back(tab, 1)
   expect tunes(tab) == "C#4:2 D4:2 > A#4:2" and tab.count(css(".earlier")) == 1
 }
 

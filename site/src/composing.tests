@@ -1,7 +1,7 @@
 // Page tests of writing the two tunes.
 import test_tabs { BrowserTab, css, open_tab }
 import ./sound/speaker { Speaker }
-import ./visits {
+import ./helpers {
   SilentSpeaker, black_keys, caption, click_cell, grid_named, heard, open_pond, open_small_pond,
   point_at_cell, pool_notes, tunes, write_afresh,
 }

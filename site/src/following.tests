@@ -1,13 +1,11 @@
 // Page tests of how the list scrolls to follow the stage.
 import test_tabs { BrowserTab, css, open_tab, wait }
 import ./sound/speaker { Speaker }
-import ./visits { SilentSpeaker, caption, choose_song, handle, open_pond, play_slowly, rows }
+import ./helpers {
+  SilentSpeaker, caption, choose_song, handle, open_pond, play_slowly, rows, shows_current_stage,
+}
 
 with test_tabs, Speaker = SilentSpeaker {}
-
-fn shows_current_stage(tab: BrowserTab) -> Bool {
-  tab.bounding_box(css("[aria-current=step]")).overlaps(tab.bounding_box(css(".stages")))
-}
 
 fn scroll_to_end(tab: BrowserTab) {
   tab.scroll_by(css(".stages"), 0.0, 9000.0)

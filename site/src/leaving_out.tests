@@ -1,16 +1,14 @@
 // Page tests of leaving a change out.
-import json
 import random
 import test_tabs { BrowserTab, css, open_blank_tab, open_tab, wait }
 import ./rules/change { Change }
 import ./rules/growth { Growth }
 import ./rules/notation
-import ./rules/recipe { Recipe }
 import ./rules/samples { is_same_match, opening_of, random_tune }
 import ./sound/speaker { Speaker }
-import ./visits {
-  SilentSpeaker, caption, choose_song, grid_named, heard, listed, messages, open_pond,
-  open_small_pond, outlook, play_slowly, pool_notes, rows, tunes,
+import ./helpers {
+  SilentSpeaker, bring_back, caption, choose_song, grid_named, heard, link_of, listed, messages,
+  open_pond, open_small_pond, outlook, pool_notes, rows, saved_pond, shows_current_stage, tunes,
 }
 
 with test_tabs, Speaker = SilentSpeaker {}
@@ -94,8 +92,7 @@ test "a note that was to be removed stays, until the tunes are the same" {
   tab = open_tab("/?tadpole=C4:2+D4:2+E4:2&frog=C4:2")
   expect listed(tab)[1] == "Remove E4"
   leave_out(tab, 2)
-  tab.click("Copy link")
-  expect tab.copied()?.ends_with("?tadpole=C4:2+D4:2+E4:2&frog=C4:2+-:2+E4:2&order=0") == true
+  expect link_of(tab).ends_with("?tadpole=C4:2+D4:2+E4:2&frog=C4:2+-:2+E4:2&order=0")
   leave_out(tab, 1)
   expect tab.is_visible("0 changes") and listed(tab).is_empty()
   expect outlook(tab) == "The two tunes are the same, so change one of them."
@@ -181,8 +178,7 @@ test "a tie that's matched the other way loses the order, though no note is alte
 }
 
 fn saved_growth(tab: BrowserTab) -> Growth {
-  recipe = json.decode<Recipe>(tab.stored(:local, "pond") else panic("nothing is saved"))
-  recipe.grow() else panic("that isn't a growth")
+  saved_pond(tab)?.grow() else panic("no growth is saved")
 }
 
 // What the page has to say, found by comparing what was there before and after.
@@ -198,8 +194,8 @@ fn news_of(before: Growth, after: Growth, left_out: Change) -> List<Text> {
     }
   }
 
-  places = old_places(before, after)
-  if places.size < after.changes.size or places != places.sorted() {
+  were_at = old_places(before, after)
+  if were_at.size < after.changes.size or were_at != were_at.sorted() {
     sentences.push("The other changes were smoothed afresh.")
   }
 
@@ -247,8 +243,7 @@ test "it sets aside one's own tunes when a link's are changed, and nothing else"
   tab.visit("/?tadpole=A4:2+B4:2&frog=")
   leave_out(tab, 1)
   expect tab.count(css(".earlier")) == 1
-  tab.click("Earlier tunes 1")
-  tab.click("Bring them back")
+  bring_back(tab, 1)
   expect tunes(tab) == "C4:2 D4:2 E5:4 > C4:2 D4:2"
 }
 
@@ -354,5 +349,5 @@ test "the longest list doesn't scroll away from a change that's left out" {
 
   expect caption(tab) == "Frog stage 62 of 62" and tab.bounding_box(css(".first-stage")) == top
   tab.click("Previous stage")
-  expect tab.bounding_box(css("[aria-current=step]")).overlaps(tab.bounding_box(css(".stages")))
+  expect shows_current_stage(tab)
 }

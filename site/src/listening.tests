@@ -5,7 +5,7 @@ import ./rules/growth { Growth }
 import ./rules/notation
 import ./rules/songbook { Song }
 import ./sound/speaker { Speaker }
-import ./visits {
+import ./helpers {
   SilentSpeaker, caption, heard, open_pond, open_small_pond, outlook, play_slowly, tones,
 }
 

@@ -2,9 +2,9 @@
 import test_tabs { BrowserTab, css, open_tab, wait }
 import ./rules/notation { pitch_name }
 import ./sound/speaker { Speaker }
-import ./visits {
-  SilentSpeaker, caption, handle, heard, listed, messages, open_pond, open_small_pond, play_slowly,
-  pool_notes, rows, tones,
+import ./helpers {
+  SilentSpeaker, bring_back, caption, handle, heard, listed, messages, open_pond, open_small_pond,
+  places, play_slowly, pool_notes, rows, shows_current_stage, tones,
 }
 
 with test_tabs, Speaker = SilentSpeaker {}
@@ -22,7 +22,7 @@ test "the list names every change, and each row leads to its stage" {
   tab = open_small_pond()
   expect tab.texts(css(".changes h2")) == ["3 changes"]
   expect listed(tab) == ["Remove E5", "Shift D4 up to E4, ½ beat shorter", "Add G3 for 1 beat"]
-  expect tab.texts(css("li .what small")) == ["bar 1, beat 3", "bar 1, beat 2", "bar 1, beat 4"]
+  expect places(tab) == ["bar 1, beat 3", "bar 1, beat 2", "bar 1, beat 4"]
   tab.click(css("li:nth-child(2) .stage"))
   expect pool_notes(tab) == "C4 E4" and tab.texts(css("[aria-current=step] .count")) == ["2"]
   expect tab.texts(css(".reached .count")) == ["0", "1", "2"]
@@ -162,13 +162,13 @@ test "with no changes there's nothing to put in order" {
 test "the longest list scrolls to the current stage" {
   tab = open_pond("G3:1 ".repeat(32), "E5:1 ".repeat(32))
   tab.type("Stage", "64")
-  expect tab.bounding_box(css("[aria-current=step]")).overlaps(tab.bounding_box(css(".stages")))
+  expect shows_current_stage(tab)
 }
 
 // Four C4s become four G4s, from beat 4 back to beat 1. A beat takes a second.
 fn play_backward_order(stage: Int) -> BrowserTab {
   tab = open_pond("C4:2 ".repeat(4), "G4:2 ".repeat(4), order: "0 1 2 3")
-  expect tab.texts(css("li .what small")) == [4, 3, 2, 1].map(beat => "bar 1, beat {beat}")
+  expect places(tab) == [4, 3, 2, 1].map(beat => "bar 1, beat {beat}")
   tab.set_frame_rate(4)
   tab.type("Stage", "{stage}")
   tab.type("Tempo", "60")
@@ -219,7 +219,7 @@ fn reorder(tab: BrowserTab, way: Reordering) {
     :drag => move_by_keys(tab, 2, ["down"])
     :undo => tab.click("Undo")
     :redo => tab.click("Redo")
-    :bring_back => for button in ["Earlier tunes 1", "Bring them back"] { tab.click(button) }
+    :bring_back => bring_back(tab, 1)
     :other_tab => tab.store(:local, "pond", forward_order)
   }
 }
@@ -243,9 +243,9 @@ test "however the order changes, the lap starts again just when its tune does, u
   wait(1200ms)
   if is_paused { tab.click("Pause") }
 
-  (old_tune, old_order, sung) = (pool_notes(tab), tab.texts(css("li .what")), tones().size)
+  (old_tune, old_order, sung) = (pool_notes(tab), rows(tab), tones().size)
   reorder(tab, way)
-  expect tab.texts(css("li .what")) != old_order
+  expect rows(tab) != old_order
   expect (pool_notes(tab) == old_tune) == (stage == 0)
 
   // Tunes that come from the shelf or another tab open at the tadpole.

@@ -5,17 +5,15 @@ import ./rules/recipe { Recipe }
 import ./rules/songbook { Song }
 import ./sound/speaker { Speaker }
 import ./state/jar { Kept }
-import ./visits { SilentSpeaker, choose_song, keep_stage, open_pond, tunes, write_afresh }
+import ./helpers {
+  SilentSpeaker, bring_back, choose_song, keep_stage, open_pond, rows, saved_earlier, saved_pond,
+  tunes, write_afresh,
+}
 
 with test_tabs, Speaker = SilentSpeaker {}
 
 const announcement = "The tunes that you had before are kept under the pool."
 const cegec = "C4:2 E4:2 G4:2 E4:2 C4:2"
-
-fn bring_back(tab: BrowserTab, place: Int) {
-  tab.click("Earlier tunes {place}")
-  tab.click("Bring them back")
-}
 
 // How many kept creatures there are, and how many earlier tunes.
 fn shelf(tab: BrowserTab) -> (Int, Int) { (tab.count(css(".kept")), tab.count(css(".earlier"))) }
@@ -24,12 +22,12 @@ test "a tadpole that Keep replaces can be brought back after a reload, with its 
   tab = open_tab("/")
   write_afresh(tab, "tadpole", "cegec")
   if each(false, true) { tab.click("Shuffle") }
-  listed = tab.texts(css("li .what"))
+  before = rows(tab)
   keep_stage(tab, 3)
   tab.reload()
   expect shelf(tab) == (1, 1)
   bring_back(tab, 1)
-  expect tunes(tab) == "{cegec} > {Song.ode_to_joy.score}" and tab.texts(css("li .what")) == listed
+  expect tunes(tab) == "{cegec} > {Song.ode_to_joy.score}" and rows(tab) == before
   expect shelf(tab) == (1, 1)
 }
 
@@ -118,15 +116,6 @@ fn lay_out(tab: BrowserTab, role: Str, elsewhere: Elsewhere) -> Recipe {
   tab.store(:local, "earlier", json.encode(earlier))
   tab.store(:local, "pond", json.encode(pond))
   pond
-}
-
-// These two read what a reload would find.
-fn saved_pond(tab: BrowserTab) -> Recipe? {
-  json.try_decode<Recipe>(try tab.stored(:local, "pond"))
-}
-
-fn saved_earlier(tab: BrowserTab) -> List<Recipe> {
-  json.try_decode<List<Recipe>>(tab.stored(:local, "earlier") else "[]") else panic("unreadable")
 }
 
 test "whatever replaces a tune, the old pair is set aside just when that tune is nowhere else" {

@@ -2,8 +2,9 @@
 import random
 import test_tabs { BrowserTab, css, open_tab }
 import ./sound/speaker { Speaker }
-import ./visits {
-  SilentSpeaker, caption, click_cell, grid_named, open_pond, open_small_pond, tunes,
+import ./helpers {
+  SilentSpeaker, bring_back, caption, click_cell, grid_named, link_of, open_pond, open_small_pond,
+  rows, saved_earlier, saved_pond, share_with_friend, tunes,
 }
 
 with test_tabs, Speaker = SilentSpeaker {}
@@ -26,23 +27,20 @@ test "an order is kept, and a button that changes nothing leaves nothing to undo
   tab.click("Smooth")
   expect tab.is_disabled("Undo") and tab.is_disabled("Redo")
   tab.click("Shuffle")
-  shuffled = tab.texts(css("li .what"))
+  shuffled = rows(tab)
   tab.reload()
-  expect tab.texts(css("li .what")) == shuffled
+  expect rows(tab) == shuffled
 }
 
 test "the longest growth keeps its order through a reload, and a link to another browser" {
   set_time_limit(120s)
   tab = open_pond("G3:1 ".repeat(32), "E5:1 ".repeat(32))
   tab.click("Shuffle")
-  shuffled = tab.texts(css("li .what"))
+  shuffled = rows(tab)
   tab.reload()
-  expect shuffled.size == 64 and tab.texts(css("li .what")) == shuffled
+  expect shuffled.size == 64 and rows(tab) == shuffled
 
-  tab.click("Copy link")
-  link = tab.copied() else ""
-  friend = open_tab("/?{link.cut('?').1 else ""}", browser: "friend")
-  expect friend.texts(css("li .what")) == shuffled
+  expect rows(share_with_friend(tab)) == shuffled
 }
 
 test "opening a friend's link doesn't lose one's own tunes" {
@@ -54,19 +52,12 @@ test "opening a friend's link doesn't lose one's own tunes" {
   expect tunes(tab) == "C4:1 > G4:1"
 }
 
-// The link holds both tunes and their order.
-fn link_of(tab: BrowserTab) -> Text {
-  tab.click("Copy link")
-  tab.copied() else ""
-}
-
 // All that can be had back on a later visit, which has nothing to undo.
 fn recoverable() -> List<Text> {
   tab = open_tab("/")
   var links: List<Text> = [link_of(tab)]
   for place in 1..=tab.count(css(".earlier")) {
-    tab.click("Earlier tunes {place}")
-    tab.click("Bring them back")
+    bring_back(tab, place)
     links.push(link_of(tab))
   }
 
@@ -76,7 +67,7 @@ fn recoverable() -> List<Text> {
 fn open_own_tunes() -> BrowserTab {
   tab = open_pond("A4:2 G4:2", "G4:2 F4:2", order: "0 1")
   tab.click("Start to end")
-  expect tab.stored(:local, "pond") is not none
+  expect saved_pond(tab) is not none
   tab
 }
 
@@ -90,19 +81,17 @@ test "reordering a friend's tunes in another tab doesn't lose one's own" {
 
 type Move = compose | open_link | open_broken_link | swap | undo | redo | reload
 
-fn stored(tab: BrowserTab, key: Str) -> Text { tab.stored(:local, key) else "" }
-
 // One tab composes while a second roams. The second only changes tunes that aren't the composer's,
 // so nobody ever asks for those to be replaced.
 fn expect_own_tunes_to_outlast(moves: [Move]) {
   (home, visitor) = (open_own_tunes(), open_small_pond())
-  var own = link_of(home), own_text = stored(home, "pond")
+  var own = link_of(home), own_recipe = saved_pond(home)
   for move in moves {
     match move {
       :compose => {
         home.press_in(grid_named("Frog tune"), "e")
         own = link_of(home)
-        own_text = stored(home, "pond")
+        own_recipe = saved_pond(home)
       }
       :open_link => visitor.visit("/?tadpole=B4:1&frog=D5:1")
       :open_broken_link => visitor.visit("/?tadpole=croak")
@@ -112,7 +101,8 @@ fn expect_own_tunes_to_outlast(moves: [Move]) {
       :reload => visitor.reload()
     }
 
-    expect ["pond", "earlier"].any(key => stored(visitor, key).contains(own_text))
+    expect own_recipe is some(recipe)
+      and (saved_pond(visitor) == recipe or saved_earlier(visitor).has(recipe))
   }
 
   expect recoverable().has(own)

@@ -2,8 +2,9 @@
 import test_tabs { css, open_tab, wait }
 import ./rules/songbook { Song }
 import ./sound/speaker { Speaker, frequency }
-import ./visits {
-  SilentSpeaker, black_keys, choose_song, keep_stage, listed, open_pond, pool_notes, tones, tunes,
+import ./helpers {
+  SilentSpeaker, black_keys, choose_song, keep_stage, listed, open_pond, places, pool_notes,
+  saved_pond, share_with_friend, tones, tunes,
 }
 
 with test_tabs, Speaker = SilentSpeaker {}
@@ -14,8 +15,8 @@ test "Twinkle turns minor in flats, and keeps its changes in sharps after a relo
   expect black_keys(tab) == "Flats" and tab.is_disabled("Off")
   expect tab.count(css(".editor.from-frog .from-both")) == 10
   tab.click("Start to end")
-  places: List<Text> = ["bar 2, beat 1", "bar 2, beat 2", "bar 3, beat 3", "bar 3, beat 4"]
-  expect tab.texts(css("li .what small")) == places
+  expected_places: List<Text> = ["bar 2, beat 1", "bar 2, beat 2", "bar 3, beat 3", "bar 3, beat 4"]
+  expect places(tab) == expected_places
   expect listed(tab)
     == List<Text>.filled(2, "Shift A4 down to A♭4") + List<Text>.filled(2, "Shift E4 down to E♭4")
 
@@ -28,16 +29,14 @@ test "Twinkle turns minor in flats, and keeps its changes in sharps after a relo
 
   tab.click("Sharps")
   tab.reload()
-  expect black_keys(tab) == "Sharps" and tab.texts(css("li .what small")) == places
+  expect black_keys(tab) == "Sharps" and places(tab) == expected_places
   expect listed(tab)
     == List<Text>.filled(2, "Shift A4 down to G♯4") + List<Text>.filled(2, "Shift E4 down to D♯4")
 }
 
 test "a link with black keys is shared as it's shown, and opening it saves nothing" {
   tab = open_tab("/?tadpole=C%234:2+E4:2&frog=Db4:2+Eb4:2")
-  tab.click("Copy link")
-  friend = open_tab("/?{(tab.copied() else "").cut('?').1 else ""}", browser: "friend")
-  for one in [tab, friend] {
+  for one in [tab, share_with_friend(tab)] {
     expect black_keys(one) == "Sharps" and one.texts(css(".editor .from-both")) == ["C♯", "C♯"]
     expect listed(one) == ["Shift E4 down to D♯4"] and one.is_visible("Roughness 38½")
     expect one.stored_keys(:local).is_empty()
@@ -81,7 +80,7 @@ test "a remembered choice names a link's black keys, and choosing there doesn't 
   tab = open_pond("C4:1", "D4:1")
   tab.click("Flats")
   tab.visit("/?tadpole=C%234:1&frog=D4:1")
-  expect pool_notes(tab) == "D♭4" and tab.stored(:local, "pond") is none
+  expect pool_notes(tab) == "D♭4" and saved_pond(tab) is none
 }
 
 test "saved black keys get their rows when Off is remembered, but only if they're shown" {
