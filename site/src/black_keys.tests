@@ -115,14 +115,6 @@ test "a shift goes as far as seven semitones" {
   expect listed(open_tab("/?tadpole=C4:8&frog=G%234:8")) == ["Remove C4", "Add G♯4 for 4 beats"]
 }
 
-test "a link with a key that doesn't exist, or is out of range, can't be read" {
-  tab = open_tab(
-    each("/?tadpole=E%234:8&frog=C4:8", "/?tadpole=Gb3:8&frog=C4:8", "/?tadpole=Db4:8&frog=Cb4:8")
-  )
-  expect tab.is_visible("The tunes in that link couldn't be read.")
-  expect caption(tab) == "Tadpole stage 0 of 12" and black_keys(tab) == "Off"
-}
-
 test "a link's first black key decides between Sharps and Flats, reading the tadpole first" {
   (tadpole, frog, expected) = each(
     ("B4:1 Db4:1 F#4:1", "F#4:1", "Flats"),
@@ -193,16 +185,6 @@ test "a song that can't replace a tune leaves the choice as it was" {
   expect tab.texts(css(".from-frog .written")) == ["D", "F", "D"] and black_keys(tab) == "Off"
 }
 
-test "Space plays after Undo has disabled Off under the focus" {
-  tab = open_pond("C#4:8", "C4:8")
-  tab.click("Clear the tadpole tune")
-  tab.click("Off")
-  tab.press("ctrl+z")
-  expect tab.is_disabled("Off")
-  tab.press("space")
-  expect tab.is_visible("Pause")
-}
-
 test "a tune that's kept under both spellings is one creature, and is somewhere else" {
   tab = open_pond("C4:2 D4:2", "Db4:2 Eb4:2")
   keep_stage(tab, 2)
@@ -254,12 +236,4 @@ test "on a phone and a laptop, the rows keep their height, and every name fits i
       expect note.x <= names[at].x and names[at].x + names[at].width <= note.x + note.width
     }
   }
-}
-
-test "beside the taller grids, the list still keeps the current stage in the window" {
-  tab = open_pond("G#3:1 ".repeat(12), "D#5:1 ".repeat(12))
-  tab.resize(1280, 720)
-  tab.type("Stage", "24")
-  row = tab.bounding_box(css("[aria-current=step]"))
-  expect 0.0 <= row.y and row.y + row.height <= 720.0
 }

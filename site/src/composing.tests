@@ -35,6 +35,13 @@ test "a note is drawn in its own cells, with the other tune behind it" {
   expect tab.texts(css(".editor .from-both")) == ["G", "G"]
 }
 
+test "the grids shade just the bars that aren't played" {
+  (frog, shade) = each(("C4:8", "144 360"), ("C4:17", "384 120"))
+  tab = open_pond("C4:1", frog)
+  box = css(".editor.from-tadpole .unplayed")
+  expect ["x", "width"].map(name => tab.attribute(box, name) else "").join(" ") == shade
+}
+
 test "a note is moved by its body, stretched by its end and erased by a click" {
   tab = open_pond("C4:2", "G4:1")
   drag(tab, (1.0, "C4"), (3.0, "E4"))

@@ -7,6 +7,20 @@ import ./helpers {
 
 with test_tabs, Speaker = SilentSpeaker {}
 
+test "the longest list scrolls to the current stage" {
+  tab = open_pond("G3:1 ".repeat(32), "E5:1 ".repeat(32))
+  tab.type("Stage", "64")
+  expect shows_current_stage(tab)
+}
+
+test "beside the taller grids, the list still keeps the current stage in the window" {
+  tab = open_pond("G#3:1 ".repeat(12), "D#5:1 ".repeat(12))
+  tab.resize(1280, 720)
+  tab.type("Stage", "24")
+  row = tab.bounding_box(css("[aria-current=step]"))
+  expect 0.0 <= row.y and row.y + row.height <= 720.0
+}
+
 fn scroll_to_end(tab: BrowserTab) {
   tab.scroll_by(css(".stages"), 0.0, 9000.0)
   wait(500ms)
@@ -123,6 +137,28 @@ test "however the list is held, it stays still, and follows again by the next la
   if lingers { tab.press("l") }
   wait(4s)
   expect caption(tab).ends_with("stage {if lingers { 1 } else { 2 }} of 32")
+  expect shows_current_stage(tab)
+}
+
+test "the longest list doesn't scroll away from a change that's left out" {
+  set_time_limit(120s)
+  tab = open_pond("G3:1 ".repeat(32), "E5:1 ".repeat(32))
+  tab.resize(1280, 720)
+  tab.type("Stage", "64")
+  tab.scroll_by(css(".stages"), 0.0, -9000.0)
+  wait(1s)
+  top = tab.bounding_box(css(".first-stage"))
+
+  // The mouse holds the list still by being over it, and the keys don't.
+  if each(false, true) {
+    tab.click("Leave out change 1")
+  } else {
+    tab.hover("Linger")
+    tab.press_in("Leave out change 1", "enter")
+  }
+
+  expect caption(tab) == "Frog stage 62 of 62" and tab.bounding_box(css(".first-stage")) == top
+  tab.click("Previous stage")
   expect shows_current_stage(tab)
 }
 

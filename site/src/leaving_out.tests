@@ -8,7 +8,7 @@ import ./rules/samples { is_same_match, opening_of, random_tune }
 import ./sound/speaker { Speaker }
 import ./helpers {
   SilentSpeaker, bring_back, caption, choose_song, grid_named, heard, link_of, listed, messages,
-  open_pond, open_small_pond, outlook, pool_notes, rows, saved_pond, shows_current_stage, tunes,
+  open_pond, open_small_pond, outlook, pool_notes, rows, saved_pond, tunes,
 }
 
 with test_tabs, Speaker = SilentSpeaker {}
@@ -328,26 +328,4 @@ test "a press that slips a little still leaves the change out" {
   tab.point_at("Leave out change 2", 14.0, 20.0)
   tab.pointer_up()
   expect listed(tab) == ["Remove E5", "Add G3 for 1 beat"]
-}
-
-test "the longest list doesn't scroll away from a change that's left out" {
-  set_time_limit(120s)
-  tab = open_pond("G3:1 ".repeat(32), "E5:1 ".repeat(32))
-  tab.resize(1280, 720)
-  tab.type("Stage", "64")
-  tab.scroll_by(css(".stages"), 0.0, -9000.0)
-  wait(1s)
-  top = tab.bounding_box(css(".first-stage"))
-
-  // The mouse holds the list still by being over it, and the keys don't.
-  if each(false, true) {
-    leave_out(tab, 1)
-  } else {
-    tab.hover("Linger")
-    tab.press_in("Leave out change 1", "enter")
-  }
-
-  expect caption(tab) == "Frog stage 62 of 62" and tab.bounding_box(css(".first-stage")) == top
-  tab.click("Previous stage")
-  expect shows_current_stage(tab)
 }

@@ -4,7 +4,7 @@ import ./rules/notation { pitch_name }
 import ./sound/speaker { Speaker }
 import ./helpers {
   SilentSpeaker, bring_back, caption, handle, heard, listed, messages, open_pond, open_small_pond,
-  places, play_slowly, pool_notes, rows, shows_current_stage, tones,
+  places, play_slowly, pool_notes, rows, tones,
 }
 
 with test_tabs, Speaker = SilentSpeaker {}
@@ -157,12 +157,6 @@ test "with no changes there's nothing to put in order" {
   tab = open_pond("C4:1", "C4:1")
   expect tab.is_visible("Once the tunes differ, their changes are listed here.")
   expect tab.is_disabled("Shuffle")
-}
-
-test "the longest list scrolls to the current stage" {
-  tab = open_pond("G3:1 ".repeat(32), "E5:1 ".repeat(32))
-  tab.type("Stage", "64")
-  expect shows_current_stage(tab)
 }
 
 // Four C4s become four G4s, from beat 4 back to beat 1. A beat takes a second.
