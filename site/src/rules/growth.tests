@@ -1,7 +1,7 @@
 import random
 import ./notation
 import ./note { step_count }
-import ./samples { note_of, random_tune, tune_of }
+import ./samples { note_of, random_tune, shuffled, tune_of }
 import ./songbook { Song }
 
 fn growth_of(tadpole: Str, frog: Str) -> Growth { Growth(tune_of(tadpole), tune_of(frog)) }
@@ -67,14 +67,13 @@ test "any two tunes are connected by stages that keep the rules" (seed: u32, oth
 test "the rules hold however the changes are shuffled and moved" (seed: u32, other_seed: u32) {
   (tadpole, frog) = (random_tune(seed), random_tune(other_seed))
   var growth = Growth(tadpole, frog), dice = random.new(seed)
-  var wish = copy growth.changes
-  dice.shuffle(edit wish)
-  shuffled = growth.following(wish)
-  expect_rules(shuffled, tadpole, frog)
-  expect growth.following(shuffled.changes) == shuffled
+  reordered = shuffled(growth, edit dice)
+  expect_rules(reordered, tadpole, frog)
+  expect growth.following(reordered.changes) == reordered
 
-  for _ in 0..min(wish.size, 3) {
-    growth = growth.with_change_moved(dice.below(wish.size), dice.below(wish.size))
+  count = growth.changes.size
+  for _ in 0..min(count, 3) {
+    growth = growth.with_change_moved(dice.below(count), dice.below(count))
     expect_rules(growth, tadpole, frog)
   }
 }

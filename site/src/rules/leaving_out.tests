@@ -1,7 +1,7 @@
 import random
 import ./growth { Growth }
 import ./notation
-import ./samples { is_same_match, opening_of, random_tune, tune_of }
+import ./samples { is_same_match, opening_of, random_tune, shuffled, tune_of }
 import ./words
 
 fn from_start_to_end(tadpole: Str, frog: Str) -> Growth {
@@ -71,10 +71,9 @@ fn slow_frog(frog: Tune, change: Change) -> List<Note> {
 }
 
 test "leaving out any change agrees with a slow model" (seed: u32, other_seed: u32) {
-  var growth = Growth(opening_of(random_tune(seed), 8), opening_of(random_tune(other_seed), 8))
-  var wish = copy growth.changes, dice = random.new(seed)
-  dice.shuffle(edit wish)
-  growth = growth.following(wish)
+  var dice = random.new(seed)
+  matched = Growth(opening_of(random_tune(seed), 8), opening_of(random_tune(other_seed), 8))
+  growth = shuffled(matched, edit dice)
   for at, change in growth.changes {
     left = growth.without(at)
     expect left.tadpole == growth.tadpole and left.frog.notes() == slow_frog(growth.frog, change)

@@ -1,11 +1,10 @@
 import random
-import ./samples { is_same_match, opening_of, random_tune }
+import ./samples { is_same_match, opening_of, random_tune, shuffled }
 
 test "the stage after any × agrees with a slow model" (seed: u32, other_seed: u32) {
-  var growth = Growth(opening_of(random_tune(seed), 6), opening_of(random_tune(other_seed), 6))
-  var wish = copy growth.changes, dice = random.new(seed)
-  dice.shuffle(edit wish)
-  growth = growth.following(wish)
+  var dice = random.new(seed)
+  matched = Growth(opening_of(random_tune(seed), 6), opening_of(random_tune(other_seed), 6))
+  growth = shuffled(matched, edit dice)
   for at in 0..growth.changes.size {
     stage = dice.below(growth.stages.size)
     outcome = leave_out(growth, at, stage)

@@ -1,11 +1,9 @@
 import random
-import ./samples { random_tune }
+import ./samples { random_tune, shuffled }
 
 test "a recipe gives back the same growth, in the same order" (seed: u32, other_seed: u32) {
-  matched = Growth(random_tune(seed), random_tune(other_seed))
-  var wish = copy matched.changes, dice = random.new(seed)
-  dice.shuffle(edit wish)
-  growth = matched.following(wish)
+  var dice = random.new(seed)
+  growth = shuffled(Growth(random_tune(seed), random_tune(other_seed)), edit dice)
   expect Spelling.all.all(spelling => Recipe.for_growth(growth, spelling).grow() == growth)
 }
 

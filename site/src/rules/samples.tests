@@ -1,6 +1,7 @@
-// Ways for tests to make tunes, and to compare changes.
+// Ways for tests to make tunes, and to shuffle and compare changes.
 import random
 import ./change { Change }
+import ./growth { Growth }
 import ./notation
 import ./note { Note, Pitch, pitch_count }
 import ./tune { Tune }
@@ -30,6 +31,12 @@ pub fn random_tune(seed: u32) -> Tune {
 pub fn opening_of(tune: Tune, note_count: Int) -> Tune {
   notes = tune.notes()
   Tune.from_notes(notes[..min(notes.size, note_count)]) else panic("part of a tune is a tune")
+}
+
+pub fn shuffled(growth: Growth, edit dice: random.Rng) -> Growth {
+  var wish = copy growth.changes
+  dice.shuffle(edit wish)
+  growth.following(wish)
 }
 
 // Whether the later change pairs the same notes as the earlier, though its new one may be shorter.
