@@ -226,13 +226,24 @@ test "whichever change is left out, the page says just what else was altered" {
   }
 }
 
-test "if the list gets too short for the stage, the pool goes to the last" {
+test "a pool that had made every change is still at the frog, when a × takes two of them" {
   tab = open_small_pond()
   tab.type("Stage", "3")
   leave_out(tab, 1)
   expect caption(tab) == "Frog stage 1 of 1" and pool_notes(tab) == "C4 E4 E5"
   tab.click("Undo")
   expect caption(tab) == "Frog stage 3 of 3" and pool_notes(tab) == "C4 E4 G3"
+}
+
+// The E5 covers the whole frog, so the shift of C4 becomes a removal.
+test "if a smoothed list is too short for the stage, the pool goes to the last" {
+  tab = open_pond("E5:4 C4:2", "G3:1 A3:1 D4:2")
+  tab.type("Stage", "3")
+  expect listed(tab)[0] == "Remove E5" and caption(tab) == "Froglet stage 3 of 4"
+  leave_out(tab, 1)
+  expect messages(tab)
+    == ["That also erased 3 notes of the frog. The other changes were smoothed afresh."]
+  expect caption(tab) == "Frog stage 1 of 1" and pool_notes(tab) == "E5"
 }
 
 test "it sets aside one's own tunes when a link's are changed, and nothing else" {
@@ -310,8 +321,7 @@ test "on a phone the button is big enough for a finger, and a tap only leaves it
   expect caption(tab) == "Tadpole stage 0 of 11" and tab.is_visible("Roughness 195")
 }
 
-// Before there was a button, they had 140.45 pixels.
-test "on a laptop the row's words have as much room as they had" {
+test "on a laptop each row has over 140 pixels for its words, and a × that's clear of them" {
   tab = open_tab("/")
   tab.resize(1280, 800)
   expect tab.bounding_boxes(css("li .what")).count(box => box.width >= 140.45) == 12

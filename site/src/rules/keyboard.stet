@@ -32,7 +32,7 @@ pub proof fn heights_follow_a_piano(pitch: Pitch) {
   }
 }
 
-// A fifth was four white keys before there were black ones, and between white keys it still is.
+// Between white keys, a shift's limit is the same in semitones as in white keys.
 pub proof fn a_fifth_is_four_white_keys(low: Pitch, high: Pitch) {
   require not is_black(low) and not is_black(high)
   claim (high - low <= 7) == (height(high) - height(low) <= 2 * 4)

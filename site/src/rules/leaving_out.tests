@@ -48,7 +48,8 @@ test "a shift whose new note is covered becomes a removal, and the list is smoot
   expect listed(left).has("Remove C4") and left == Growth(left.tadpole, left.frog).smoothed()
 }
 
-// The frog's notes by the ticket's words, worked out a step at a time.
+// The frog gets the note that the change would take, and loses the one that it would give. Each of
+// its other notes keeps the first run of its steps that the note which stays leaves free.
 fn slow_frog(frog: Tune, change: Change) -> List<Note> {
   (stays, never_comes): (List<Note>, List<Note>) = match change {
     :add(note) => ([], [note])

@@ -51,7 +51,8 @@ fn safe_orders(changes: [Change]) -> List<List<Change>> {
 
 fn place_in(order: [Change], change: Change) -> Int { order.find(change) else panic("it's lost") }
 
-// The ticket's words, with what must stay ahead or behind read off the safe orders.
+// The change lands as near to `to` as any safe order has it, and passes the nearest changes that
+// some safe order lets it pass. A move to a later place is the mirror image of one to an earlier.
 fn slow_moved(changes: [Change], from: Int, to: Int, orders: [List<Change>]) -> List<Change> {
   change = changes[from]
   if from < to {
