@@ -79,6 +79,18 @@ test "the pool makes no change that it hadn't reached, when a × takes several t
     == ["That also shortened 1 note of the frog.", "That also erased 1 note of the frog."]
 }
 
+test "Undo and Redo of a × bring back its stages, without its message" {
+  tab = open_tab("/")
+  tab.type("Stage", "9")
+  leave_out(tab, 8)
+  for button in ["Dismiss", "Undo", "Redo"] { tab.click(button) }
+
+  expect caption(tab).ends_with("stage 7 of 10") and messages(tab).is_empty()
+  for button in ["Undo", "Start to end"] { tab.click(button) }
+
+  expect caption(tab).ends_with("stage 9 of 12") and tab.is_disabled("Redo")
+}
+
 test "a note that was to be added leaves a rest" {
   tab = open_tab("/")
   expect listed(tab)[8] == "Add D4 for 1 beat"
@@ -167,6 +179,15 @@ test "the page says when the order is lost" {
   expect listed(tab).size == 4
   expect messages(tab)
     == ["That also shortened 1 note of the frog. The other changes were smoothed afresh."]
+}
+
+test "when the list is smoothed, the stage's number drops by one for a change that had been made" {
+  tab = open_tab("/?tadpole=E5:2+-:2+C4:2+-:10+G4:2+A4:2&frog=-:4+E5:4+-:8+A4:2+B4:2")
+  tab.click("Start to end")
+  tab.type("Stage", "3")
+  leave_out(tab, 1)
+  expect listed(tab) == ["Remove E5", "Shift G4 up to A4", "Shift A4 up to B4", "Add E5 for 1 beat"]
+  expect caption(tab).ends_with("stage 2 of 4") and pool_notes(tab) == "C4 A4 A4"
 }
 
 test "a tie that's matched the other way loses the order, though no note is altered" {

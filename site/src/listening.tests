@@ -6,7 +6,8 @@ import ./rules/notation
 import ./rules/songbook { Song }
 import ./sound/speaker { Speaker }
 import ./helpers {
-  SilentSpeaker, caption, heard, open_pond, open_small_pond, outlook, play_slowly, tones,
+  SilentSpeaker, caption, heard, open_pond, open_small_pond, outlook, play_slowly, pool_notes,
+  tones,
 }
 
 with test_tabs, Speaker = SilentSpeaker {}
@@ -193,6 +194,19 @@ test "Play sings the rest of a long note that was paused" {
   expect performance() == ["C4 at 0 for 4", "C4 at 1.2 for 3", "E4 at 4.2 for 4"]
 }
 
+test "the rest of a paused note is sung at a tempo that's set during the pause" {
+  tab = open_pond("C4:8", "E4:8")
+  tab.set_frame_rate(4)
+  tab.type("Tempo", "60")
+  tab.click("Play")
+  wait(1200ms)
+  tab.click("Pause")
+  play_slowly(tab)
+  wait(5s)
+  expect performance() == ["C4 at 0 for 4", "C4 at 1.2 for 1.5", "E4 at 2.7 for 2"]
+  expect Speaker.move_end.calls.is_empty()
+}
+
 // A step takes a quarter of a second, and each is paused in its middle.
 test "after a pause at any step, Play sings just what's left of that step's note" {
   tab = open_pond("C4:1 D4:3 -:2 E4:2", "C4:1")
@@ -293,6 +307,56 @@ test "either tune can be heard once, even while lingering" {
   tab.click("Hear the tadpole tune")
   wait(3s)
   expect heard() == "C4 E4 G3 " + "C4 D4 E5" and tab.is_visible("Play")
+}
+
+// Its stages are "C4 D4", "E4 D4" and "E4 F4", and a lap takes 1⅓ seconds.
+fn open_short_pair() -> BrowserTab {
+  tab = open_tab("/?tadpole=C4:4+D4:4&frog=E4:4+F4:4")
+  tab.set_frame_rate(4)
+  tab
+}
+
+fn play_button(tab: BrowserTab) -> Text { tab.texts(css(".play")).join("") }
+
+test "Linger doesn't hold a tune that's being heard once" {
+  tab = open_short_pair()
+  tab.click("Hear the tadpole tune")
+  tab.click("Linger")
+  wait(5s)
+  expect heard() == "C4 D4" and caption(tab) == "Tadpole stage 0 of 2"
+  expect play_button(tab) == "Play"
+}
+
+test "a tune that's being heard once plays on to the frog after a jump, or a pause" {
+  (buttons, laps) = each<(List<Text>, Text)>(
+    (["Next stage"], "E4 D4 " + "E4 F4"),
+    (["Pause", "Play"], "C4 D4 " + "E4 D4 " + "E4 F4"),
+  )
+  tab = open_short_pair()
+  tab.click("Hear the tadpole tune")
+  wait(200ms)
+  for button in buttons { tab.click(button) }
+
+  wait(5s)
+  expect heard() == "C4 {laps}" and play_button(tab) == "Grow again"
+}
+
+test "the button says Grow again after the last lap, unless it lingers or the stage is moved" {
+  tab = open_short_pair()
+  tab.click("Play")
+  wait(5s)
+  expect play_button(tab) == "Grow again"
+  for expected in ["Play", "Grow again"] {
+    tab.click("Linger")
+    expect play_button(tab) == expected
+  }
+
+  tab.click("Swap")
+  expect caption(tab) == "Frog stage 2 of 2" and pool_notes(tab) == "C4 D4"
+  expect play_button(tab) == "Grow again"
+  for button in ["Previous stage", "Next stage"] { tab.click(button) }
+
+  expect play_button(tab) == "Play"
 }
 
 test "new tunes start from the top, whether or not the music is paused" {

@@ -3,8 +3,8 @@ import random
 import test_tabs { BrowserTab, css, open_tab }
 import ./sound/speaker { Speaker }
 import ./helpers {
-  SilentSpeaker, bring_back, caption, click_cell, grid_named, link_of, open_pond, open_small_pond,
-  rows, saved_earlier, saved_pond, share_with_friend, tunes,
+  SilentSpeaker, bring_back, caption, click_cell, grid_named, link_of, listed, open_pond,
+  open_small_pond, rows, saved_earlier, saved_pond, share_with_friend, tunes,
 }
 
 with test_tabs, Speaker = SilentSpeaker {}
@@ -20,6 +20,17 @@ test "writing can be undone and redone, and a reload keeps whichever came last" 
   if redoes { tab.click("Redo") }
   tab.reload()
   expect tunes(tab) == if redoes { "C4:1 > G4:1 A4:1" } else { "C4:1 > G4:1" }
+}
+
+test "Undo goes back 200 steps, and no further" {
+  set_time_limit(120s)
+  tab = open_tab("/?tadpole=C4:2&frog=D4:2")
+  tab.focus("Swap")
+  for _ in 0..201 { tab.press("enter") }
+  for _ in 0..199 { tab.press("ctrl+z") }
+
+  tab.click("Undo")
+  expect tab.is_disabled("Undo") and listed(tab) == ["Shift D4 down to C4"]
 }
 
 test "an order is kept, and a button that changes nothing leaves nothing to undo" {

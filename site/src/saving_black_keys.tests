@@ -3,8 +3,8 @@ import test_tabs { css, open_tab, wait }
 import ./rules/songbook { Song }
 import ./sound/speaker { Speaker, frequency }
 import ./helpers {
-  SilentSpeaker, black_keys, choose_song, keep_stage, listed, open_pond, places, pool_notes,
-  saved_pond, share_with_friend, tones, tunes,
+  SilentSpeaker, black_keys, caption, choose_song, keep_stage, listed, open_pond, places,
+  pool_notes, saved_earlier, saved_pond, share_with_friend, tones, tunes,
 }
 
 with test_tabs, Speaker = SilentSpeaker {}
@@ -74,6 +74,15 @@ test "a move that it makes by itself is remembered, once the tunes are one's own
 
   tab.visit("/")
   expect black_keys(tab) == "Flats"
+}
+
+test "Keep saves a link's Flats as the choice, and sets its tunes aside in sharps" {
+  tab = open_tab("/?tadpole=Db4:4+D4:4&frog=E4:4+F4:4")
+  keep_stage(tab, 1)
+  expect caption(tab) == "Tadpole stage 0 of 1" and pool_notes(tab) == "E4 D4"
+  expect not tab.address().contains("tadpole") and not tab.address().contains("frog")
+  expect tab.stored(:local, "black_keys") == `"flats"`
+  expect saved_earlier(tab).map(recipe => recipe.tadpole) == ["C#4:4 D4:4"]
 }
 
 test "a remembered choice names a link's black keys, and choosing there doesn't save its tunes" {
