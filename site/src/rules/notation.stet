@@ -41,15 +41,7 @@ pub fn first_spelling(score: Str) -> Spelling {
 }
 
 // What's saved is always written with sharps, so that equal tunes are saved as equal text.
-pub fn write(tune: Tune) -> Text {
-  claim spells(result, tune)
-  claim never panics
-  claim terminates
-
-  write_with(tune, :sharps)
-}
-
-pub fn write_with(tune: Tune, spelling: Spelling) -> Text {
+pub fn write(tune: Tune, spelling: Spelling = :sharps) -> Text {
   claim spells(result, tune)
   claim never panics
   claim terminates
@@ -101,7 +93,7 @@ pub fn parse(text: Str) -> Tune? {
 
 // Links, reloads and kept creatures all rest on this.
 pub proof fn reads_back(tune: Tune, spelling: Spelling) {
-  claim parse(write_with(tune, spelling)) == tune
+  claim parse(write(tune, spelling)) == tune
 }
 
 // The text is well formed, and names just the notes of this tune.

@@ -11,7 +11,7 @@ test "nonsense, notes of no length and tunes that are too long are refused" {
 
 test "a tune reads back as it was written" (seed: u32) {
   tune = random_tune(seed)
-  expect parse(write(tune)) == tune and parse(write_with(tune, :flats)) == tune
+  expect parse(write(tune)) == tune and parse(write(tune, :flats)) == tune
 }
 
 // This works the pitch out from the name's parts, and shares no table with the code.

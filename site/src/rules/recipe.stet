@@ -17,8 +17,8 @@ pub fn Recipe.for_growth(growth: Growth, spelling: Spelling = :sharps) -> Recipe
   claim terminates
 
   Recipe {
-    tadpole: notation.write_with(growth.tadpole, spelling),
-    frog: notation.write_with(growth.frog, spelling),
+    tadpole: notation.write(growth.tadpole, spelling),
+    frog: notation.write(growth.frog, spelling),
     order: write_order(growth.changes, Growth(growth.tadpole, growth.frog).changes),
   }
 }

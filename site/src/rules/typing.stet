@@ -2,7 +2,7 @@
 import ./keyboard { height, is_black, middle_c, white_keys }
 import ./notation { Spelling, pitch_letter }
 import ./note { Note, Pitch, Step, step_count, steps_per_beat }
-import ./rows { BlackKeys }
+import ./black_keys_choice { BlackKeys }
 import ./tune { Tune }
 import ./writing { Cell, replaced, written_over }
 

@@ -2,7 +2,7 @@
 import storage
 import ../rules/growth { Growth }
 import ../rules/notation { Spelling }
-import ../rules/rows { BlackKeys }
+import ../rules/black_keys_choice { BlackKeys }
 import ./pond
 
 live saved = storage.slot("black_keys", BlackKeys.off, on.outside_change: follow_other_tab())

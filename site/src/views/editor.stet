@@ -1,7 +1,7 @@
 // The cards in which the two tunes are written.
 import icons { Icon }
 import widgets/menus
-import ../rules/rows { BlackKeys }
+import ../rules/black_keys_choice { BlackKeys }
 import ../rules/songbook { Song }
 import ../rules/tune { Tune }
 import ../rules/typing { fresh_cursor }

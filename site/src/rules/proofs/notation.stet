@@ -3,7 +3,7 @@ part of notation
 
 spec fn word_for(name: [u8], length: Int) -> [u8] { name + [':'] + signed_decimal(length) }
 
-// The words that `write_with` has yet to write, when it has reached this step.
+// The words that `write` has yet to write, when it has reached this step.
 spec fn words_for(notes: [Note], step: Int, spelling: Spelling) -> [[u8]] {
   note = notes.first() else return []
   from_note = [word_for(written_name(note.pitch, spelling), note.length)]
