@@ -105,7 +105,7 @@ That a stage or a row is within the list is **checked at run time,** wherever it
 
 | In site/src | What it has |
 |-|-|
-| rules/ | Plain functions and their claims. Start at growth.stet. matching.stet finds the changes, smoothing.stet proposes an order, order.stet keeps any order safe, and stages.stet carries it out. leaving_out.stet takes a change back out of the frog, and omission.stet says what else that did. keyboard.stet places the black keys, and black_keys_choice.stet gives them rows on the grids |
+| rules/ | Plain functions and their claims. Start at growth.stet. matching.stet finds the changes, smoothing.stet proposes an order, order.stet keeps any order safe, and stages.stet carries it out. leaving_out.stet takes a change back out of the frog. keyboard.stet places the black keys, and black_keys_choice.stet gives them rows on the grids |
 | rules/proofs/ | The longer lemmas |
 | state/ | The tunes with their history, the player, the choice of Black keys, the kept creatures, and the earlier tunes |
 | sound/ | The Speaker port, and the synthesizer behind it |

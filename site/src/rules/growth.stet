@@ -1,8 +1,5 @@
 // A growth is the whole way from one tune to another. Its claims are the rules of the page.
 import ./change { Change, are_in_safe_order, connect, is_small, most_changes }
-import ./leaving_out {
-  are_safe_and_apart, changes_left, frog_without, is_in_frog_without, is_never_made,
-}
 import ./matching
 import ./note { Note, steps_per_bar }
 import ./order {
@@ -109,70 +106,7 @@ pub fn Growth.from_stage(self, stage: Int) -> Growth {
   Growth(@stages[stage], @frog).in_order_or_smoothed(@changes[stage..])
 }
 
-// Changes the frog so that a change is no longer needed.
-pub fn Growth.without(self, at: Int) -> Growth {
-  require 0 <= at < @changes.size
-  claim result.tadpole == @tadpole
-  claim every note: Note {
-    result.frog.has(note) == is_in_frog_without(note, @frog, @changes[at])
-  }
-
-  // The change is off the list, and in no stage.
-  claim not result.changes.has(@changes[at])
-  claim every stage in result.stages { is_never_made(@changes[at], stage) }
-
-  // The frog loses no cream note, and no other but the change's own and those in the way.
-  claim every note: Note {
-    if @tadpole.has(note) and @frog.has(note) { result.frog.has(note) }
-  }
-
-  claim every note: Note {
-    if @frog.has(note) and not result.frog.has(note) {
-      @changes[at].given() == note or (@changes[at].taken() is some(stays) and stays.overlaps(note))
-    }
-  }
-
-  // If just the other changes are left, they keep their order.
-  claim if are_same_changes(@changes_but(at), result.changes) { result.changes == @changes_but(at) }
-
-  // So do any that are left or cut short, unless the notes now match another way.
-  spec left = changes_left(@changes_but(at), @changes[at], Growth(@tadpole, result.frog).changes)
-  claim if are_same_changes(left, result.changes) {
-    result.changes == left
-  } else {
-    result == Growth(@tadpole, result.frog).smoothed()
-  }
-
-  claim never panics
-  claim terminates
-
-  (left_out, others) = (@changes[at], @changes_but(at))
-  prove if left_out.taken() is some(note) { @tadpole.has(note) and not @frog.has(note) }
-  prove if left_out.given() is some(note) { @frog.has(note) and not @tadpole.has(note) }
-  regrown = Growth(@tadpole, frog_without(@frog, left_out))
-
-  // No change can need the room of a note that's now in both tunes.
-  prove every other in regrown.changes { not other.waits_for(left_out) }
-  regrown.in_order_or_smoothed(changes_left(others, left_out, regrown.changes))
-}
-
-pub fn Growth.changes_but(self, at: Int) -> List<Change> {
-  require 0 <= at < @changes.size
-  claim result == @changes[..at] + @changes[at + 1..]
-  claim are_safe_and_apart(result)
-
-  // Their new notes are apart because they're all the frog's.
-  prove every change in @changes {
-    if change.given() is some(note) { @frog.has(note) }
-  }
-
-  prove are_safe_and_apart(@changes)
-  var others = copy @changes
-  _ = others.remove(at)
-  others
-}
-
-fn Growth.in_order_or_smoothed(self, wish: [Change]) -> Growth {
+pub fn Growth.in_order_or_smoothed(self, wish: [Change]) -> Growth {
   claim is_reordering(result, self)
   claim if can_be_followed(wish, @changes) { result.changes == wish } else { result == @smoothed() }
 

@@ -1,8 +1,8 @@
 // How the page speaks of notes, changes and stages.
 import ./change { Change }
+import ./leaving_out { Omission }
 import ./notation { Spelling, pitch_name }
 import ./note { Note, steps_per_bar, steps_per_beat }
-import ./omission { Omission }
 import ./tune { Tune }
 
 pub fn beats(steps: Int) -> Text {

@@ -5,8 +5,8 @@ import storage
 import extra/undo
 import widgets/toasts
 import ../rules/growth { Growth }
+import ../rules/leaving_out
 import ../rules/notation { Spelling }
-import ../rules/omission
 import ../rules/recipe { Recipe }
 import ../rules/replacing { loses_a_tune }
 import ../rules/songbook { Song }
@@ -62,7 +62,7 @@ pub fn replace_tune(role: Role, chosen: Tune, spelling: Spelling = :sharps) {
 
 // This is an edit of the frog too, but one that keeps the order and the pool's place in it.
 pub fn leave_out(at: Int) {
-  outcome = omission.leave_out(@growth, at, @stage)
+  outcome = leaving_out.leave_out(@growth, at, @stage)
   commit(Pond { growth: outcome.growth, stage: outcome.stage })
   if words.side_effects(outcome) is some(news) { toasts.show(news) }
 }

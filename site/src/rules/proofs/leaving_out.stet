@@ -1,5 +1,5 @@
 // Why what the listener is told of a change that's left out is true.
-part of omission
+part of leaving_out
 
 proof fn fates_are_true(frog: Tune, change: Change, new_frog: Tune) {
   require every note: Note { new_frog.has(note) == is_in_frog_without(note, frog, change) }
