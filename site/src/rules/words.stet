@@ -62,6 +62,18 @@ pub fn side_effects(omission: Omission) -> Text? {
   if sentences.is_empty() { none } else { sentences.join(" ") }
 }
 
+// Returns none if a change that was moved landed where it was dropped.
+pub fn shortfall(dropped_at: Int, landed_at: Int, change_count: Int) -> Text? {
+  if landed_at == dropped_at { return none }
+  reason = if dropped_at < landed_at {
+    "That change can't come any sooner. Another has to make room for it, or two notes would overlap."
+  } else {
+    "That change can't come any later. It has to make room for another, or two notes would overlap."
+  }
+
+  "{reason} It's {landed_at + 1} of {change_count}."
+}
+
 pub fn creature(maturity: F64) -> Text {
   if maturity == 0.0 { return "Tadpole" }
   if maturity < 0.3 { return "Budding tadpole" }

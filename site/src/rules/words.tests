@@ -21,3 +21,13 @@ test "a black key is named as it's asked to be" {
   expect describe(:add(note_of("A#3:2")), :flats) == "Add B♭3 for 1 beat"
   expect describe(:remove(note_of("A#3:2")), :flats) == "Remove B♭3"
 }
+
+test "a move says which way it fell short, and counts its place from one" {
+  expect shortfall(3, 3, 12) is none
+  expect shortfall(0, 1, 12)
+    == "That change can't come any sooner. Another has to make room for it, or two notes would "
+      + "overlap. It's 2 of 12."
+  expect shortfall(11, 10, 12)
+    == "That change can't come any later. It has to make room for another, or two notes would "
+      + "overlap. It's 11 of 12."
+}

@@ -2,30 +2,16 @@
 import icons { Icon }
 import page
 import extra/sortable
-import widgets/toasts
 import ../rules/change { Change }
 import ../rules/words
 import ../state/black_keys
+import ../state/editing
 import ../state/player
 import ../state/pond
 import ./thumbnail { Thumbnail }
 
 fn label(change: Change) -> Text {
   "{words.describe(change, black_keys.spelling)}, {words.place_of(change)}"
-}
-
-// The list tells a screen reader where the row was dropped, so if it lands elsewhere, the toast
-// that's heard next says where.
-fn drop(move: sortable.Move<Change>) {
-  place = pond.move_change(move.from.index, move.to.index)
-  if place == move.to.index { return }
-  reason = if move.to.index < place {
-    "That change can't come any sooner. Another has to make room for it, or two notes would overlap."
-  } else {
-    "That change can't come any later. It has to make room for another, or two notes would overlap."
-  }
-
-  toasts.show("{reason} It's {place + 1} of {pond.growth.changes.size}.")
 }
 
 pub view ChangeList() {
@@ -38,12 +24,17 @@ pub view ChangeList() {
   var pointers = Set<Int>()
 
   live changes = pond.growth.changes
-  live board = sortable.board([@changes], change => change, label, on.move: drop(value))
+  live board = sortable.board(
+    [@changes],
+    change => change,
+    label,
+    on.move: editing.move_change(value.from.index, value.to.index),
+  )
   live is_in_use = not @pointers.is_empty() or @board.holding is not none
 
   // The stage may get a new number, but the list stays where it is, under the pointer.
   fn leave_out(at: Int) {
-    pond.leave_out(at)
+    editing.leave_out(at)
     @known_stage = pond.stage
   }
 
@@ -87,9 +78,9 @@ pub view ChangeList() {
       </span>
     </header>
     <fieldset class="orders" aria-label="Put the changes in order" disabled={@changes.size < 2}>
-      <button class="small" on.click={pond.order_smoothly()}>"Smooth"</button>
-      <button class="small" on.click={pond.order_by_time()}>"Start to end"</button>
-      <button class="small" on.click={pond.shuffle()}>"Shuffle"</button>
+      <button class="small" on.click={editing.order_smoothly()}>"Smooth"</button>
+      <button class="small" on.click={editing.order_by_time()}>"Start to end"</button>
+      <button class="small" on.click={editing.shuffle()}>"Shuffle"</button>
     </fieldset>
     <div
       id="stages"

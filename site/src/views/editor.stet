@@ -3,9 +3,9 @@ import icons { Icon }
 import widgets/menus
 import ../rules/black_keys_choice { BlackKeys }
 import ../rules/songbook { Song }
-import ../rules/tune { Tune }
 import ../rules/typing { fresh_cursor }
 import ../state/black_keys
+import ../state/editing
 import ../state/player
 import ../state/pond { Role }
 import ./creature { Creature }
@@ -61,7 +61,7 @@ view Editor(role: Role) {
   }
 
   fn clear() {
-    pond.edit_tune(role, Tune())
+    editing.clear_tune(role)
     @cursor = fresh_cursor
   }
 
@@ -101,10 +101,7 @@ view SongMenu(role: Role) {
   <menus.Select class="small" aria-label="Song for the {role.name}">
     view label() { {@current?.title else "Your own tune"} }
     for song in Song.all {
-      <menus.Option
-        selected={@current == song}
-        on.click={pond.replace_tune(role, song.tune(), song.spelling())}
-      >
+      <menus.Option selected={@current == song} on.click={editing.choose_song(role, song)}>
         <Thumbnail tune={song.tune()}/>
         {song.title}
       </menus.Option>

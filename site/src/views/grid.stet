@@ -3,6 +3,7 @@ import ../rules/note { Note }
 import ../rules/typing { Cursor, Draft, spelling_of }
 import ../rules/writing { Gesture, Grip, note_in }
 import ../state/black_keys
+import ../state/editing
 import ../state/player
 import ../state/pond { Role }
 import ./sheet { CursorBox, Handle, NoteBox, Paper, Spot, WrittenNote }
@@ -40,7 +41,7 @@ pub view Grid(role: Role, edit cursor: Cursor) {
     Press { pointer, gesture } = @press else return
     if pointer != event.id { return }
     if event.touch { player.audition(gesture.note().pitch, role) }
-    pond.edit_tune(role, gesture.finish(@tune))
+    editing.write_tune(role, gesture.finish(@tune), black_keys.spelling)
     @cursor = Cursor.on(gesture.note())
     @press = none
   }
@@ -60,7 +61,7 @@ pub view Grid(role: Role, edit cursor: Cursor) {
     }
 
     @cursor = draft.cursor
-    pond.edit_tune(role, draft.tune, spelling_of(event.key))
+    editing.write_tune(role, draft.tune, spelling_of(event.key))
 
     // The grid has taken the keys that would scroll it, so it follows the cursor.
     Window.scroll_into_view("cursor-{role.name}")

@@ -7,6 +7,7 @@ import ../rules/recipe { Recipe }
 import ../rules/words
 import ../state/black_keys
 import ../state/earlier
+import ../state/editing
 import ../state/jar { Kept }
 import ../state/pond { Role }
 import ./creature { Creature }
@@ -15,7 +16,7 @@ import ./thumbnail { Thumbnail }
 
 fn keep() {
   jar.keep(pond.tune, pond.maturity)
-  pond.start_from_here()
+  editing.start_from_here()
 
   // The button is now disabled, and would swallow any key until the browser's next frame.
   Window.focus("shelf")
@@ -32,7 +33,7 @@ action let_tunes_go(recipe: Recipe) {
   overlap if running
 
   earlier.let_go(recipe)
-  if await toasts.show_with_button("They swam away.", "Catch them") { earlier.set_aside(recipe) }
+  if await toasts.show_with_button("They swam away.", "Catch them") { earlier.put_in(recipe) }
 }
 
 pub view Shelf() {
@@ -66,7 +67,7 @@ view KeptCreature(creature: Kept) {
       <Thumbnail tune={tune}/>
     }
     for role in Role.all {
-      <menus.MenuItem on.click={pond.replace_tune(role, tune)}>
+      <menus.MenuItem on.click={editing.use_creature(role, tune)}>
         "Use as the {role.name}"
       </menus.MenuItem>
     }
@@ -88,7 +89,7 @@ view EarlierTunes(recipe: Recipe, title: Str) {
       <Thumbnail tune={growth.tadpole}/>
       <Thumbnail tune={growth.frog}/>
     }
-    <menus.MenuItem on.click={pond.bring_back(growth)}>"Bring them back"</menus.MenuItem>
+    <menus.MenuItem on.click={editing.bring_back(growth)}>"Bring them back"</menus.MenuItem>
     <menus.MenuItem on.click={let_tunes_go(recipe)}>"Let them go"</menus.MenuItem>
   </menus.Menu>
 }

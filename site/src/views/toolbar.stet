@@ -4,6 +4,7 @@ import icons { Icon }
 import widgets/toasts
 import ../rules/recipe { Recipe }
 import ../state/black_keys
+import ../state/editing
 import ../state/pond
 import ./keys
 
@@ -27,7 +28,7 @@ pub view Toolbar() {
     <button class="ghost" disabled={not pond.can_redo} on.click={pond.redo_last()}>
       <Icon name={icons.redo_2}/>"Redo"
     </button>
-    <button class="ghost" data-tip="Exchange the two tunes" on.click={pond.swap_tunes()}>
+    <button class="ghost" data-tip="Exchange the two tunes" on.click={editing.swap_tunes()}>
       <Icon name={icons.arrow_up_down}/>"Swap"
     </button>
     <button class="ghost wide-only" on.click={keys.show_help()}>
