@@ -2,6 +2,7 @@ import widgets/toasts
 import widgets/tooltips
 import ./sound/speaker { Speaker }
 import ./sound/web_audio { WebAudio }
+import ./state/opening
 import ./views/change_list { ChangeList }
 import ./views/controls { Caption, Controls }
 import ./views/editor { Editors }
@@ -11,6 +12,8 @@ import ./views/shelf { Shelf }
 import ./views/toolbar { Toolbar }
 
 with Speaker = WebAudio {}
+
+task open_tunes { opening.show_first_tunes() }
 
 view Page() {
   <div class="page dark" on.keydown={keys.press(event)}>

@@ -1,4 +1,4 @@
-// What the listener can do to the tunes and their order. Each is one step for Undo.
+// What the listener can do to the tunes and their order. Each is saved, and is one step for Undo.
 import random
 import widgets/toasts
 import ../rules/growth { Growth }
@@ -11,8 +11,29 @@ import ../rules/tune { Tune }
 import ../rules/words
 import ./black_keys
 import ./earlier
+import ./history { Direction }
 import ./jar
-import ./pond { Pond, Role, commit }
+import ./pond { Pond, Role }
+import ./saving
+
+fn commit(next: Pond) {
+  before = pond.current
+  if next.growth == before.growth { return }
+  history.step(before, next)
+  saving.save(before.growth)
+}
+
+pub fn undo_last() { retrace(:back) }
+pub fn redo_last() { retrace(:forward) }
+
+fn retrace(direction: Direction) {
+  before = pond.growth
+  if not history.retrace(direction) { return }
+
+  // Going forward to a link's tunes only opens it again, which is no change to one's own.
+  reopens_link = direction == :forward and pond.current.is_untouched_link
+  saving.save(if reopens_link { none } else { before })
+}
 
 // This is for writing on a grid, which sets nothing aside.
 pub fn write_tune(role: Role, written: Tune, spelling: Spelling) {

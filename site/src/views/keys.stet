@@ -1,6 +1,7 @@
 // The page's shortcuts, and the dialog that explains them.
 import widgets/dialog
 import widgets/shortcuts { Command }
+import ../state/editing
 import ../state/player
 import ../state/pond
 
@@ -36,8 +37,8 @@ pub fn press(event: KeyEvent) {
     :linger => if not event.repeat { player.toggle_lingering() }
     :back => player.jump_to(pond.stage - 1)
     :forward => player.jump_to(pond.stage + 1)
-    :undo => pond.undo_last()
-    :redo => pond.redo_last()
+    :undo => editing.undo_last()
+    :redo => editing.redo_last()
     :help => show_help()
   }
 }

@@ -5,6 +5,7 @@ import widgets/toasts
 import ../rules/recipe { Recipe }
 import ../state/black_keys
 import ../state/editing
+import ../state/history
 import ../state/pond
 import ./keys
 
@@ -22,10 +23,10 @@ action copy_link() {
 
 pub view Toolbar() {
   <div class="row" style.gap="0.1rem">
-    <button class="ghost" disabled={not pond.can_undo} on.click={pond.undo_last()}>
+    <button class="ghost" disabled={not history.can_undo} on.click={editing.undo_last()}>
       <Icon name={icons.undo_2}/>"Undo"
     </button>
-    <button class="ghost" disabled={not pond.can_redo} on.click={pond.redo_last()}>
+    <button class="ghost" disabled={not history.can_redo} on.click={editing.redo_last()}>
       <Icon name={icons.redo_2}/>"Redo"
     </button>
     <button class="ghost" data-tip="Exchange the two tunes" on.click={editing.swap_tunes()}>
