@@ -6,7 +6,11 @@ import ./pond
 // Sounds are sent this many seconds ahead, so that a timer that's a little late isn't heard.
 const lead_seconds = 0.07
 
-pub var is_playing = false
+// The music has played out if it stopped by itself after the last stage. A lap that's played once
+// ends the music, even while lingering.
+type Mode = stopped | played_out | playing_on | playing_once
+
+var mode = Mode.stopped
 pub var is_lingering = false
 pub var beats_a_minute = 180
 
@@ -25,27 +29,21 @@ var sung: Note? = none
 // How much the speaker has left of its latest note, which an edit may since have erased.
 var steps_to_sing = 0
 
-// Counting the laps that are started again lets `perform` start over at each one.
-var restarts = 0
-var has_played_out = false
-var is_single_lap = false
-
-pub live is_finished = @has_played_out and pond.is_at_last_stage and not @is_lingering
+pub live is_playing = @mode is :playing_on | :playing_once
+pub live is_finished = @mode == :played_out and pond.is_at_last_stage and not @is_lingering
 pub live sounding = if @is_playing and pond.tune.note_at(@step) == @sung { @sung } else { none }
 
 fn seconds_a_step() -> F64 { 60.0 / F64(@beats_a_minute * steps_per_beat) }
 
-pub fn play() {
+fn play() {
   if @is_finished { jump_to(0) }
   Speaker.wake()
-  @has_played_out = false
-  @is_single_lap = false
-  @is_playing = true
+  @mode = :playing_on
 }
 
-pub fn pause() {
+fn pause() {
   Speaker.hush()
-  @is_playing = false
+  @mode = :stopped
 }
 
 pub fn play_or_pause() {
@@ -59,22 +57,22 @@ pub fn set_tempo(tempo: Int) { @beats_a_minute = tempo }
 // The lap starts again, so that the stage is heard whole before the next change.
 pub fn jump_to(stage: Int) {
   pond.go_to(stage)
-  @has_played_out = false
-  @is_single_lap = false
+  @mode = if @is_playing { :playing_on } else { :stopped }
   restart_lap()
 }
 
 fn restart_lap() {
   Speaker.hush()
   @step = 0
-  @restarts += 1
+  perform.restart()
 }
 
 // Plays one of the two tunes for a single lap.
 pub fn play_once(role: pond.Role) {
-  jump_to(if role == :tadpole { 0 } else { pond.growth.last_stage() })
-  play()
-  @is_single_lap = true
+  pond.go_to(if role == :tadpole { 0 } else { pond.growth.last_stage() })
+  restart_lap()
+  Speaker.wake()
+  @mode = :playing_once
 }
 
 // Sounds a note that's being written, unless that would clash with the music.
@@ -85,27 +83,29 @@ pub fn audition(pitch: Pitch, role: pond.Role) {
   Speaker.sing(Tone { pitch, seconds: 0.25, maturity: role.maturity }, now())
 }
 
-// New tunes are heard from the top. But a lingering lap keeps its beat, to be written along to.
+// New tunes are heard from the top. But one can write along to a lap that's lingering, or to one
+// that's played once, and which would otherwise be drawn out by each edit.
 task start_new_tunes {
   restart on pond.growth.tadpole, pond.growth.frog
 
-  if not @is_playing {
-    @step = 0
-  } else if not @is_lingering and not @is_single_lap {
-    jump_to(pond.stage)
-  }
+  go_to_top(keeps_beat: @is_lingering or @mode == :playing_once)
 }
 
 // So is a tune that a new order has changed, or its lap would be part of one and part of another.
+// That's no writing along, so a lap that's played once starts again too.
 task start_reordered_tune {
   restart on pond.retunings
 
-  if not @is_playing { @step = 0 } else if not @is_lingering { restart_lap() }
+  go_to_top(keeps_beat: @is_lingering)
+}
+
+// A paused lap has no beat to keep.
+fn go_to_top(keeps_beat: Bool) {
+  if not @is_playing { @step = 0 } else if not keeps_beat { restart_lap() }
 }
 
 task perform {
   run while @is_playing
-  restart on @restarts
 
   @step_began = now()
   @steps_to_sing = 0
@@ -150,10 +150,11 @@ fn take_up_tempo(time: F64) {
 fn finish_lap() {
   @step = 0
   @laps_played += 1
-  if @is_lingering and not @is_single_lap { return }
-  if pond.is_at_last_stage or @is_single_lap {
-    @is_playing = false
-    @has_played_out = pond.is_at_last_stage
+  if @is_lingering and @mode == :playing_on { return }
+  if pond.is_at_last_stage {
+    @mode = :played_out
+  } else if @mode == :playing_once {
+    @mode = :stopped
   } else {
     pond.go_to(pond.stage + 1)
   }
