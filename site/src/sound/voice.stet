@@ -4,17 +4,19 @@ import ./speaker { Tone, frequency }
 
 const release_seconds = 0.25
 
-// A note that has been begun, and whose end can still be moved.
-pub type Singing { release: GainNode, oscillators: List<OscillatorNode> }
+// The nodes of a note that has been begun. Its end can still be moved, and its gate can cut it off.
+pub type Singing { gate: GainNode, release: GainNode, oscillators: List<OscillatorNode> }
 
 pub fn sing(context: BaseAudioContext, tone: Tone, start: F64, output: AudioNode) -> Singing {
   hertz = frequency(tone.pitch)
+  gate = GainNode(context)
+  gate.connect(output)
 
   envelope = GainNode(context, gain: 0)
   envelope.gain.set_target_at_time(0.42, start, 0.004)
   envelope.gain.set_target_at_time(0.14 + 0.1 * tone.maturity, start + 0.03, 0.16)
   release = turned_down(context, envelope, 1.0)
-  release.connect(output)
+  release.connect(gate)
 
   bubble = gliding(OscillatorNode(context, type: :triangle), hertz, start)
   turned_down(context, bubble, 1.0 - 0.45 * tone.maturity).connect(envelope)
@@ -24,9 +26,9 @@ pub fn sing(context: BaseAudioContext, tone: Tone, start: F64, output: AudioNode
   croak = croaked(context, reed, flutter, hertz, start)
   turned_down(context, croak, 0.42 * tone.maturity).connect(envelope)
 
-  if tone.is_new { _ = ping(context, hertz * 4.0, 0.09, start, output) }
+  if tone.is_new { _ = ping(context, hertz * 4.0, 0.09, start, gate) }
 
-  singing = Singing { release, oscillators: [bubble, reed, flutter] }
+  singing = Singing { gate, release, oscillators: [bubble, reed, flutter] }
   for oscillator in singing.oscillators { oscillator.start(start) }
 
   singing.end_at(start + tone.seconds)
@@ -39,6 +41,8 @@ pub fn Singing.end_at(self, end: F64) {
   @release.gain.set_target_at_time(0, end - 0.05, 0.018)
   for oscillator in @oscillators { oscillator.stop(end + release_seconds) }
 }
+
+pub fn Singing.cut_off(self, time: F64) { @gate.gain.set_target_at_time(0, time, 0.015) }
 
 // Each note slides up to its pitch, as a bubble does when it surfaces.
 fn gliding(oscillator: OscillatorNode, hertz: F64, start: F64) -> OscillatorNode {

@@ -7,8 +7,7 @@ data Studio { context: AudioContext, input: GainNode }
 
 var studio: Studio? = none
 
-// The latest note is sung through this, so that it can be cut short.
-var gate: GainNode? = none
+// The latest note, until it's cut off. It's the player that knows how much of it is left.
 var singing: Singing? = none
 
 // How far the audio clock is ahead of the page's.
@@ -30,11 +29,8 @@ pub WebAudio is Speaker {
     start = audio_time(context, time)
 
     // The last note may still be sounding, if the tune has changed since it began.
-    close_gate(start)
-    output = GainNode(context)
-    output.connect(input)
-    web_audio.gate = output
-    web_audio.singing = voice.sing(context, tone, start, output)
+    cut_off(start)
+    web_audio.singing = voice.sing(context, tone, start, input)
   }
 
   fn move_end(self, time: F64) {
@@ -49,13 +45,12 @@ pub WebAudio is Speaker {
 
   fn hush(self) {
     context = web_audio.studio?.context else return
-    close_gate(context.current_time)
+    cut_off(context.current_time)
   }
 }
 
-fn close_gate(time: F64) {
-  closing = @gate.take() else return
-  closing.gain.set_target_at_time(0, time, 0.015)
+fn cut_off(time: F64) {
+  if @singing.take() is some(latest) { latest.cut_off(time) }
 }
 
 action resume() {

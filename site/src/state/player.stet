@@ -23,15 +23,24 @@ var step_seconds = seconds_a_step()
 
 pub var laps_played = 0
 
-// The note that's being sung. One that an edit puts under the swimmer waits for the next lap.
-var sung: Note? = none
+// A note that an edit takes out of the pool is still sung to its end, but isn't shown as sounding.
+// One that an edit puts under the swimmer waits for the next lap.
+data Sung { note: Note, steps_left: Int, has_left_pool: Bool = false }
 
-// How much the speaker has left of its latest note, which an edit may since have erased.
-var steps_to_sing = 0
+var sung: Sung? = none
 
 pub live is_playing = @mode is :playing_on | :playing_once
 pub live is_finished = @mode == :played_out and pond.is_at_last_stage and not @is_lingering
-pub live sounding = if @is_playing and pond.tune.note_at(@step) == @sung { @sung } else { none }
+
+pub live sounding = if @is_playing and @sung is some(sung) and is_in_pool(sung) {
+  sung.note
+} else {
+  none
+}
+
+fn is_in_pool(sung: Sung) -> Bool {
+  not sung.has_left_pool and pond.tune.note_at(@step) == sung.note
+}
 
 fn seconds_a_step() -> F64 { 60.0 / F64(@beats_a_minute * steps_per_beat) }
 
@@ -108,7 +117,7 @@ task perform {
   run while @is_playing
 
   @step_began = now()
-  @steps_to_sing = 0
+  @sung = none
   sound_step(takes_up_note: true)
   loop {
     due = @step_began + @step_seconds
@@ -117,11 +126,17 @@ task perform {
     // After a stall the tune carries on from here, and doesn't rush to catch up.
     @step_began = max(due, now() - lead_seconds)
     @step += 1
-    @steps_to_sing = max(0, @steps_to_sing - 1)
     if @step >= pond.lap_steps { finish_lap() }
     if not @is_playing { return }
+    if @sung is some(sung) { @sung = a_step_later(sung) }
     sound_step()
   }
+}
+
+// Returns none once the note is over.
+fn a_step_later(sung: Sung) -> Sung? {
+  if sung.steps_left == 1 { return none }
+  Sung { ..sung, steps_left: sung.steps_left - 1, has_left_pool: not is_in_pool(sung) }
 }
 
 // A note is sung from its first step, unless Play takes it up partway through.
@@ -129,22 +144,21 @@ fn sound_step(takes_up_note: Bool = false) {
   time = @step_began + lead_seconds
   take_up_tempo(time)
   if @step % (steps_per_bar / 2) == 0 { Speaker.pulse(@step % steps_per_bar == 0, time) }
-  found = pond.tune.note_at(@step)
-  if found is some(note) and (note.start == @step or takes_up_note) {
-    @steps_to_sing = note.end() - @step
-    seconds = F64(@steps_to_sing) * @step_seconds
+  if pond.tune.note_at(@step) is some(note) and (note.start == @step or takes_up_note) {
+    steps_left = note.end() - @step
+    seconds = F64(steps_left) * @step_seconds
     is_new = pond.latest_change?.given() == note
     Speaker.sing(Tone { pitch: note.pitch, seconds, maturity: pond.maturity, is_new }, time)
-    @sung = note
-  } else if found != @sung {
-    @sung = none
+    @sung = Sung { note, steps_left }
   }
 }
 
 fn take_up_tempo(time: F64) {
   if @step_seconds == seconds_a_step() { return }
   @step_seconds = seconds_a_step()
-  if @steps_to_sing > 0 { Speaker.move_end(time + F64(@steps_to_sing) * @step_seconds) }
+  if @sung is some(sung) {
+    Speaker.move_end(time + F64(sung.steps_left) * @step_seconds)
+  }
 }
 
 fn finish_lap() {
