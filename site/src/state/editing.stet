@@ -90,10 +90,18 @@ fn make_way_for(next: Pond) -> Bool {
   false
 }
 
+// How far the stage's number has dropped, in all, as changes were left out.
+var stages_dropped = 0
+
+// This changes just when the pool goes to another stage, and not when a × gives it a new number.
+pub live steady_stage = pond.stage + @stages_dropped
+
 // This is an edit of the frog too, but one that keeps the order and the pool's place in it.
 pub fn leave_out(at: Int) {
-  outcome = leaving_out.leave_out(pond.growth, at, pond.stage)
+  old_stage = pond.stage
+  outcome = leaving_out.leave_out(pond.growth, at, old_stage)
   commit(Pond { growth: outcome.growth, stage: outcome.stage })
+  @stages_dropped += old_stage - pond.stage
   if words.side_effects(outcome) is some(news) { toasts.show(news) }
 }
 
