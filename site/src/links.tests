@@ -1,8 +1,17 @@
 // Page tests of copying and opening a link. saving.tests has what a link does to saved tunes.
 import test_tabs { open_tab }
-import ./helpers { black_keys, caption, link_of, open_pond }
+import ./helpers { black_keys, caption, link_of, listed, open_pond, pool_notes }
 
 with test_tabs
+
+test "README.md's example lists its three changes, and each stage has the notes that it gives" {
+  tab = open_tab("/?tadpole=C4:2+D4:2+E5:4&frog=C4:2+E4:2+-:2+G3:2")
+  expect listed(tab) == ["Remove E5", "Shift D4 up to E4", "Add G3 for 1 beat"]
+  for stage, notes in ["C4 D4 E5", "C4 D4", "C4 E4", "C4 E4 G3"] {
+    tab.type("Stage", "{stage}")
+    expect pool_notes(tab) == notes
+  }
+}
 
 test "the link that's copied has both tunes and their order" {
   tab = open_pond("C4:2 D4:2", "E4:2 F4:2", order: each("0 1", "1 0"))
