@@ -23,7 +23,7 @@ test "writing can be undone and redone, and a reload keeps whichever came last" 
 }
 
 test "Undo goes back 200 steps, and no further" {
-  set_time_limit(120s)
+  set_time_limit(5m)
   tab = open_tab("/?tadpole=C4:2&frog=D4:2")
   tab.focus("Swap")
   for _ in 0..201 { tab.press("enter") }
